@@ -1,0 +1,22 @@
+# Notes
+
+## Open questions about the spec
+- **Which intervals make up the scale?** Taken strictly, since filing can't be undone: the interval
+  between *any* two low partners in the file, and between any two high partners, as they were
+  measured. That includes octaves, and keys of different instruments, so small changes can't add up
+  along the scale. To free one pair of instruments from the rest, give it a file of its own.
+- **What if the low partner measures above the high one?** "The lower partner" is taken to be the
+  key of the lower instrument (the pengumbang). The plan puts it back below if the limits allow, and
+  the sheet warns that the two readings may have been swapped.
+- **Is it worth filing good pairs to fix a bad one?** Taken as yes: even beating comes first, and
+  the least filing second. The sheet points out each good pair that's filed for that reason.
+- **Is "a pair" two keys or two instruments?** Two matching keys. One hopeless pair doesn't stop the
+  rest of its instruments from being tuned.
+
+## Rules that must always hold
+1. No key is moved further than I said is safe.
+2. No interval of our scale changes by more than my leeway.
+3. A pair that's filed ends up beating at my rate, with the lower partner the lower one.
+4. A pair that can't be fixed isn't touched at all, and the sheet says so.
+5. No plan within my limits fixes more pairs, or fixes as many with less filing.
+6. No figure in cents is used unless exp2 turns it back into the ratio that log2 was given.
