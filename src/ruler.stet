@@ -1,0 +1,57 @@
+// A table of where each pitch lies in cents. It's filled in once, so that the search can compare
+// any two pitches by a subtraction, without floats and without calling C.
+import ./cents { Microcents }
+
+// Pitches and beat rates are whole hundredths of a hertz.
+pub type Centihertz = Int
+
+// A measured pitch is one that can be heard: 20 Hz to 20,000 Hz.
+pub type Reading = Centihertz where 2000 <= it <= 2_000_000
+
+// A limit on a change of pitch or of an interval, up to an octave.
+pub type Allowance = Microcents where 0 <= it <= cents.octave
+
+// A target is within an octave of a reading, with a step to spare.
+pub type Pitch = Centihertz where 999 <= it <= 4_000_001
+
+// How far a pitch is above 1 Hz.
+type Mark = Microcents where 0 <= it <= 16 * cents.octave
+
+// The pitches from `start` up to `end`, which is left out.
+pub data Span { start: Centihertz, end: Centihertz }
+
+pub fn Span.has(self, pitch: Centihertz) -> Bool { @start <= pitch < @end }
+
+pub type Ruler { first: Pitch, marks: List<Mark> }
+  where marks.is_sorted() and Pitch.of(first + marks.size) is not none
+
+// Returns a ruler with every pitch that's within `reach` of the readings `lowest..=highest`.
+pub fn Ruler.around(lowest: Reading, highest: Reading, reach: Allowance) -> Ruler {
+  require lowest <= highest
+
+  // Up to an octave, 2^x is at most 1 + x, so these ends are far enough out.
+  first = lowest * cents.octave / (cents.octave + reach)
+  last = highest * (cents.octave + reach) / cents.octave
+  ratios = List.filled_by(last + 1 - first, step => F64(first + step) / 100.0)
+  Ruler { first, marks: cents.from_ratios(ratios).map(mark => Mark(mark)) }
+}
+
+pub fn Ruler.has(self, pitch: Centihertz) -> Bool { @first <= pitch < @first + @marks.size }
+
+// The interval from one pitch to another, which is negative if it falls.
+pub fn Ruler.shift(self, from: Centihertz, to: Centihertz) -> Microcents {
+  require @has(from) and @has(to)
+
+  @marks[to - @first] - @marks[from - @first]
+}
+
+// The pitches that `from` reaches by a shift of `least..=most`.
+pub fn Ruler.reached(self, from: Centihertz, least: Microcents, most: Microcents) -> Span {
+  require @has(from)
+
+  origin = @marks[from - @first]
+  Span {
+    start: @first + @marks.partition_point(mark => mark - origin < least),
+    end: @first + @marks.partition_point(mark => mark - origin <= most),
+  }
+}
