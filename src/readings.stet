@@ -1,0 +1,89 @@
+// Reads the tuner's measurements, which are CSV with a row for each pair of matching keys.
+import csv
+import unicode
+import ./ruler { Reading }
+
+// Two matching keys. `low` is on the pengumbang and `high` is on the pengisep, whichever of them
+// measures higher today.
+pub data Pair { low: Reading, high: Reading }
+
+pub data Row { instrument: Text, key: Text, pair: Pair }
+
+pub data BadReadings { message: Text }
+
+data Cells { instrument: Text, key: Text, low_hz: Text, high_hz: Text }
+
+Cells is csv.Csv
+
+type Hertz = Decimal(2)
+
+fn parse_name(cell: Str, column: Str, line: Int) -> Text {
+  name = unicode.trim(cell)
+  if name.is_empty() {
+    fail BadReadings { message: "line {line}: {column} is blank" }
+  }
+
+  name
+}
+
+fn parse_reading(cell: Str, column: Str, line: Int) -> Reading {
+  if Hertz.read(cell.trim()) is some(hertz) and Reading.of(hertz.units) is some(reading) {
+    return reading
+  }
+
+  fail BadReadings {
+    message: "line {line}: {column} must be from 20 to 20000, with at most two decimals",
+  }
+}
+
+fn parse_row(cells: Cells, line: Int) -> Row {
+  Row {
+    instrument: parse_name(cells.instrument, "instrument", line),
+    key: parse_name(cells.key, "key", line),
+    pair: Pair {
+      low: parse_reading(cells.low_hz, "low_hz", line),
+      high: parse_reading(cells.high_hz, "high_hz", line),
+    },
+  }
+}
+
+fn parse_rows(text: Str) -> List<Row> {
+  var reader = csv.named_reader(text, ',')
+  reader.rename_columns(name => unicode.name_key(name))
+
+  var rows = List<Row>(), lines = Map<(Text, Text), Int>()
+  while reader.next() {
+    // Spreadsheets write an empty row as a line of commas.
+    if reader.row.all(cell => cell.is_blank()) { continue }
+    line = reader.line
+    row = parse_row(reader.decode<Cells>(), line)
+
+    // A key that's listed twice would be filed twice.
+    name = (unicode.name_key(row.instrument), unicode.name_key(row.key))
+    if lines.get(name) is some(earlier) {
+      fail BadReadings {
+        message: "line {line}: {row.instrument} {row.key} is already on line {earlier}",
+      }
+    }
+
+    lines[name] = line
+    rows.push(row)
+  }
+
+  rows
+}
+
+pub fn parse(text: Str) -> List<Row> {
+  claim if succeeds { not result.is_empty() }
+
+  rows = parse_rows(text) catch e {
+    match e {
+      BadReadings(problem) => fail problem
+      csv.ParseError(problem) => fail BadReadings { message: "{problem}" }
+      csv.RecordError(problem) => fail BadReadings { message: "{problem}" }
+    }
+  }
+
+  if rows.is_empty() { fail BadReadings { message: "there are no pairs to tune" } }
+  rows
+}

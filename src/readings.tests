@@ -1,0 +1,49 @@
+const header = "instrument,key,low_hz,high_hz\n"
+const sample: Str = embed "../samples/gong-kebyar.csv"
+
+fn complaint(text: Str) -> Text {
+  _ = parse(text) catch e { return e.message }
+  "accepted"
+}
+
+test "the sample gamelan has 30 pairs" { expect parse(sample).size == 30 }
+
+test "a spreadsheet's export is read, with its columns in any order" {
+  text =
+    "\u{feff}Key, High_Hz ,notes,low_hz,instrument\r\n ding ,287,new, 280.25,jublag\r\n,,,,\r\n"
+  expect parse(text)
+    == [Row { instrument: "jublag", key: "ding", pair: Pair { low: 28_025, high: 28_700 } }]
+}
+
+test "any two readings are read back as they were written" (pair: Pair) {
+  text = "{header}a,b,{Hertz.units(pair.low)},{Hertz.units(pair.high)}"
+  expect parse(text)[0].pair == pair
+}
+
+test "a pitch that's out of range or isn't a number is refused" {
+  pitch = each("", "x", "nan", "-440", "0", "19.99", "20000.01", "440.001", "1e99")
+  expect complaint("{header}a,b,{pitch},440")
+    == "line 2: low_hz must be from 20 to 20000, with at most two decimals"
+  expect complaint("{header}a,b,440,{pitch}")
+    == "line 2: high_hz must be from 20 to 20000, with at most two decimals"
+}
+
+test "a key can't be listed twice, however it's capitalized" {
+  expect complaint("{header}jublag,ding,280,287\npemade,ding,560,567\nJublag,DING,281,288")
+    == "line 4: Jublag DING is already on line 2"
+}
+
+test "blank names, missing columns and empty files are refused" {
+  expect complaint("{header} ,ding,280,287") == "line 2: instrument is blank"
+  expect complaint("{header}jublag,,280,287") == "line 2: key is blank"
+  expect complaint("{header}jublag,ding,280,5,287,5").contains("line 2")
+  expect complaint("instrument,key,low_hz\na,b,280").contains("high_hz")
+  expect complaint(each(header, "")) == "there are no pairs to tune"
+}
+
+test "a damaged file is read or refused, and never panics" (position: u16, new_byte: u8?) {
+  var damaged = copy sample.bytes
+  index = Int(position) % damaged.size
+  if new_byte is some(byte) { damaged[index] = byte } else { damaged.truncate(index) }
+  expect not complaint(damaged.utf8_lossy()).is_empty()
+}
