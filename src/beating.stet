@@ -1,0 +1,51 @@
+// Tunes one pair, given the pitches that each of its keys may take.
+import ./filing { Nanograms, lowering_rate, raising_rate }
+import ./readings { Pair }
+import ./ruler { Centihertz, Span }
+
+// The beat rates that count as even. They're above zero, which keeps the low partner below.
+pub data Beats { slowest: Centihertz, fastest: Centihertz } where 0 < slowest <= fastest
+
+// Where a pair's keys are to end up.
+pub data Target { low: Centihertz, high: Centihertz }
+
+// Two keys beat at the difference of their pitches. It's negative if they've crossed.
+pub fn Target.beat(self) -> Centihertz { @high - @low }
+
+pub fn Beats.has(self, beat: Centihertz) -> Bool { @slowest <= beat <= @fastest }
+
+pub fn as_measured(pair: Pair) -> Target { Target { low: pair.low, high: pair.high } }
+
+pub fn filing_for(pair: Pair, target: Target) -> Nanograms {
+  filing.estimate(pair.low, target.low) + filing.estimate(pair.high, target.high)
+}
+
+// Splits a change of beat between the two keys, and returns the low key's part. The key that's
+// cheaper to file does as much as it has room for.
+fn low_share(change: Int, low_room: Int, high_room: Int, low_is_cheaper: Bool) -> Int? {
+  if change > low_room + high_room { return none }
+  if low_is_cheaper { min(change, low_room) } else { max(change - high_room, 0) }
+}
+
+// Returns the even target that takes the least filing, or none if the spans have no even target.
+pub fn cheapest(pair: Pair, lows: Span, highs: Span, beats: Beats) -> Target? {
+  if lows.end <= lows.start or highs.end <= highs.start { return none }
+
+  // Start each key as near to its measured pitch as its span allows.
+  low = Int(pair.low).clamp(lows.start, lows.end - 1)
+  high = Int(pair.high).clamp(highs.start, highs.end - 1)
+
+  if high - low < beats.slowest {
+    low_is_cheaper = lowering_rate(pair.low) <= raising_rate(pair.high)
+    change = beats.slowest - (high - low)
+    drop = try low_share(change, low - lows.start, highs.end - 1 - high, low_is_cheaper)
+    Target { low: low - drop, high: high + change - drop }
+  } else if high - low > beats.fastest {
+    low_is_cheaper = raising_rate(pair.low) <= lowering_rate(pair.high)
+    change = high - low - beats.fastest
+    rise = try low_share(change, lows.end - 1 - low, high - highs.start, low_is_cheaper)
+    Target { low: low + rise, high: high - (change - rise) }
+  } else {
+    Target { low, high }
+  }
+}
