@@ -1,0 +1,134 @@
+import ./beating { Beats }
+import ./cents { cent }
+import ./job { Limits }
+
+// Tunes to 7 Hz. Pitches are in centihertz, and limits are in cents.
+fn tune(readings: [(Int, Int)], max_move: Int, leeway: Int) -> List<(Int, Int)> {
+  pairs = readings.map(((low, high)) => Pair { low, high })
+  beats = Beats { slowest: 700, fastest: 700 }
+  job = Job(pairs, Limits { beats, max_move: max_move * cent, leeway: leeway * cent })
+  best_targets(job).map(target => (target.low, target.high))
+}
+
+test "an even gamelan isn't touched" {
+  even = [(30_000, 30_700), (40_000, 40_700)]
+  expect tune(even, each(0, 20), each(0, 5)) == even
+}
+
+test "the leeway makes the partners share a change" {
+  readings = [(30_000, 30_600), (40_000, 40_700)]
+  expect tune(readings, 20, 10) == [(29_900, 30_600), (40_000, 40_700)]
+  expect tune(readings, 20, 3) == [(29_949, 30_649), (40_000, 40_700)]
+}
+
+test "a pair that's out of reach is left alone, and the others are still tuned" {
+  expect tune([(30_000, 30_100), (40_000, 40_600)], 10, 10) == [(30_000, 30_100), (39_900, 40_600)]
+}
+
+test "a pair that would bend the scale is left alone" {
+  readings = [(30_000, 30_400), (40_000, 40_700), (50_000, 50_700)]
+  expect tune(readings, 50, 3) == readings
+}
+
+test "a whole instrument can move further than the leeway" {
+  expect tune([(30_000, 30_400), (31_000, 31_400)], 20, 1) == [(29_700, 30_400), (30_700, 31_400)]
+}
+
+test "when pairs pull opposite ways, the larger group is fixed" {
+  readings = [(30_000, 30_790), (40_000, 40_570), (50_000, 50_540)]
+  beats = tune(readings, 20, 3).map(((low, high)) => high - low)
+  expect beats == [790, 700, 700]
+}
+
+test "small changes to neighboring steps can't add up along the scale" {
+  // The pairs need about 0, 4, 8 and 12 cents, and the two instruments have 5 cents each to give.
+  readings = [(30_000, 30_700), (34_000, 34_620), (38_000, 38_520), (42_000, 42_400)]
+  expect tune(readings, 50, 5).count(((low, high)) => high - low == 700) == 3
+}
+
+// The rest of this file is a model, which tries every plan. It's written from the rules, with
+// Stet's own logarithm, and calls nothing of the program's. Its keys are near 20 Hz, where a
+// centihertz is most of a cent, so that there are few plans.
+
+data SmallPair { low: Int, beat: Int } where 2020 <= low <= 2900 and -3 <= beat <= 16
+
+fn cents_between(from: Int, to: Int) -> F64 { 1200.0 * (F64(to) / F64(from)).ln() / F64(2).ln() }
+
+fn grams_filed(from: Int, to: Int) -> F64 {
+  weight = 1000.0 * 30_000.0 / F64(from)
+  change = F64(to - from) / F64(from)
+  if change > 0.0 { weight * change / 2.0 } else { weight * -change / 3.0 }
+}
+
+data Model { pairs: List<Pair>, slowest: Int, fastest: Int, max_move: F64, leeway: F64 }
+
+fn Model.is_even(self, target: Target) -> Bool { @slowest <= target.high - target.low <= @fastest }
+
+// Whether the last of these targets is allowed, given those before it.
+fn Model.allows_last(self, targets: [Target]) -> Bool {
+  pair = @pairs[targets.size - 1]
+  target = targets[targets.size - 1]
+  if not @is_even(target) and (target.low, target.high) != (pair.low, pair.high) { return false }
+  if cents_between(pair.low, target.low).abs() > @max_move { return false }
+  if cents_between(pair.high, target.high).abs() > @max_move { return false }
+  for i, other in targets {
+    low = cents_between(other.low, target.low) - cents_between(@pairs[i].low, pair.low)
+    high = cents_between(other.high, target.high) - cents_between(@pairs[i].high, pair.high)
+    if low.abs() > @leeway or high.abs() > @leeway { return false }
+  }
+
+  true
+}
+
+fn Model.score(self, targets: [Target]) -> (Int, F64) {
+  var grams = 0.0
+  for i, pair in @pairs {
+    grams += grams_filed(pair.low, targets[i].low) + grams_filed(pair.high, targets[i].high)
+  }
+
+  (targets.count(target => not @is_even(target)), grams)
+}
+
+fn Model.try_all(self, edit targets: List<Target>, edit best: (Int, F64)) {
+  pair = @pairs.get(targets.size) else {
+    if @score(targets) < best { best = @score(targets) }
+    return
+  }
+
+  for low in pair.low - 8..=pair.low + 8 {
+    for high in pair.high - 8..=pair.high + 8 {
+      targets.push(Target { low, high })
+      if @allows_last(targets) { @try_all(edit targets, edit best) }
+      _ = targets.pop()
+    }
+  }
+}
+
+type SmallLimit = Int where 0 <= it <= 4
+
+test "the search agrees with trying every plan" (
+  small: [SmallPair; 3],
+  max_move: SmallLimit,
+  leeway: SmallLimit,
+  is_exact: Bool,
+) {
+  pairs = small.map(pair => Pair { low: pair.low, high: pair.low + pair.beat })
+  beats = Beats { slowest: 6, fastest: if is_exact { 6 } else { 7 } }
+  limits = Limits { beats, max_move: max_move * cent, leeway: leeway * cent }
+  targets = best_targets(Job(pairs, limits))
+
+  model = Model {
+    pairs,
+    slowest: beats.slowest,
+    fastest: beats.fastest,
+    max_move: F64(max_move),
+    leeway: F64(leeway),
+  }
+
+  for done in 1..=pairs.size { expect model.allows_last(targets[..done]) }
+
+  var best = (pairs.size + 1, 0.0), trial = List<Target>()
+  model.try_all(edit trial, edit best)
+  (uneven, grams) = model.score(targets)
+  expect uneven == best.0 and (grams - best.1).abs() < 1.0e-6
+}
