@@ -15,7 +15,7 @@ data Cells { instrument: Text, key: Text, low_hz: Text, high_hz: Text }
 
 Cells is csv.Csv
 
-type Hertz = Decimal(2)
+pub type Hertz = Decimal(2)
 
 fn parse_name(cell: Str, column: Str, line: Int) -> Text {
   name = unicode.trim(cell)

@@ -1,0 +1,67 @@
+import ./beating { Beats }
+import ./cents { cent }
+
+fn sheet_for(lines: Str, max_move: Int, leeway: Int) -> Text {
+  rows = readings.parse("instrument,key,low_hz,high_hz\n{lines}")
+  beats = Beats { slowest: 700, fastest: 700 }
+  limits = Limits { beats, max_move: max_move * cent, leeway: leeway * cent }
+  job = Job(rows.map(row => row.pair), limits)
+  write(rows, job, search.best_targets(job))
+}
+
+test "a sheet with every section" {
+  lines = """
+    jublag,ding,280,287
+    jublag,dong,300,305.5
+    jublag,deng,330,341
+    jublag,dung,410,430
+    kantilan,dang,1801,1800
+    """
+  expect sheet_for(lines, 20, 5) == """
+    BENCH SHEET
+    Beat wanted: 7.00 Hz
+    A key may move 20.00 cents, and an interval may change 5.00.
+
+    MEASURE AGAIN BEFORE YOU FILE
+    Instrument  Key    Low Hz  High Hz  Beat Hz
+    kantilan    dang  1801.00  1800.00    -1.00  low is above high: were they swapped?
+
+    TO FILE (raise at the ends, lower under the middle)
+    Instrument  Key   Partner  Do     From Hz    To Hz  Cents  Grams        Beat Hz
+    jublag      dong  low      LOWER   300.00   299.14  -4.96  0.956   5.50 -> 7.00
+    jublag      dong  high     RAISE   305.50   306.14  +3.62  1.029   5.50 -> 7.00
+    kantilan    dang  low      LOWER  1801.00  1795.81  -4.99  0.160  -1.00 -> 7.00
+    kantilan    dang  high     RAISE  1800.00  1802.81  +2.70  0.130  -1.00 -> 7.00
+
+    CAN'T BE FIXED WITHIN YOUR LIMITS: LEAVE ALONE
+    Instrument  Key   Low Hz  High Hz  Beat Hz
+    jublag      deng  330.00   341.00    11.00  fixing it as well would bend the scale too far
+    jublag      dung  410.00   430.00    20.00  its keys may not move far enough
+
+    ALREADY EVEN: LEAVE ALONE
+    Instrument  Key   Low Hz  High Hz  Beat Hz
+    jublag      ding  280.00   287.00     7.00
+
+    Pairs that will beat evenly: 3 of 5
+    Bronze to file off: about 2.274 g
+    Largest change to an interval: 4.99 cents
+
+    """
+}
+
+test "an even gamelan's sheet has nothing to file" {
+  sheet = sheet_for("jublag,ding,280,287", 20, 5)
+  expect not sheet.contains("TO FILE") and sheet.contains("about 0.000 g")
+}
+
+test "a good pair that's filed for the scale's sake is pointed out" {
+  // The heavy pair needs 17 cents. It's cheaper to lower the light pair with it than to raise it.
+  sheet = sheet_for("jegogan,ding,140,145.6\nkantilan,ding,2000,2007", 20, 10)
+  noted = sheet.lines().filter(line => line.ends_with("7.00 -> 7.00  keeps the scale"))
+  expect noted.size == 2 and noted.all(line => line.starts_with("kantilan"))
+}
+
+test "a name can't break the sheet's lines or drive the terminal" {
+  sheet = sheet_for("\"jub\nlag\",\u{1b}[2Jding,280,286", 20, 5)
+  expect sheet.contains("jub\u{fffd}lag") and not sheet.contains("\u{1b}")
+}
