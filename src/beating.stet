@@ -1,7 +1,9 @@
 // Tunes one pair, given the pitches that each of its keys may take.
 import ./filing { Nanograms, lowering_rate, raising_rate }
 import ./readings { Pair }
-import ./ruler { Centihertz, Span }
+import ./ruler { Centihertz, Reading, Span }
+
+part proofs/beating
 
 // The beat rates that count as even. They're above zero, which keeps the low partner below.
 pub data Beats { slowest: Centihertz, fastest: Centihertz } where 0 < slowest <= fastest
@@ -16,7 +18,21 @@ pub fn Beats.has(self, beat: Centihertz) -> Bool { @slowest <= beat <= @fastest 
 
 pub fn as_measured(pair: Pair) -> Target { Target { low: pair.low, high: pair.high } }
 
+pub spec fn Beats.is_even(self, target: Target) -> Bool {
+  @slowest <= target.high - target.low <= @fastest
+}
+
+pub spec fn bronze_for(pair: Pair, target: Target) -> Int {
+  filing.bronze(pair.low, target.low) + filing.bronze(pair.high, target.high)
+}
+
+pub spec fn is_candidate(target: Target, lows: Span, highs: Span, beats: Beats) -> Bool {
+  lows.has(target.low) and highs.has(target.high) and beats.is_even(target)
+}
+
 pub fn filing_for(pair: Pair, target: Target) -> Nanograms {
+  claim result == bronze_for(pair, target)
+
   filing.estimate(pair.low, target.low) + filing.estimate(pair.high, target.high)
 }
 
@@ -29,6 +45,15 @@ fn low_share(change: Int, low_room: Int, high_room: Int, low_is_cheaper: Bool) -
 
 // Returns the even target that takes the least filing, or none if the spans have no even target.
 pub fn cheapest(pair: Pair, lows: Span, highs: Span, beats: Beats) -> Target? {
+  claim if result is some(target) { is_candidate(target, lows, highs, beats) }
+  claim every rival: Target {
+    if is_candidate(rival, lows, highs, beats) {
+      result is some(target) and bronze_for(pair, target) <= bronze_for(pair, rival)
+    }
+  } by {
+    if result is some(target) { is_no_dearer(pair, lows, highs, target, rival) }
+  }
+
   if lows.end <= lows.start or highs.end <= highs.start { return none }
 
   // Start each key as near to its measured pitch as its span allows.

@@ -14,7 +14,18 @@ const weight_by_pitch = 1_000_000_000_000 * 30_000
 pub fn raising_rate(measured: Reading) -> Nanograms { weight_by_pitch / 2 / (measured * measured) }
 pub fn lowering_rate(measured: Reading) -> Nanograms { weight_by_pitch / 3 / (measured * measured) }
 
+// The estimate as claims use it, for any target.
+pub spec fn bronze(measured: Reading, target: Int) -> Int {
+  raising_rate(measured) * max(target - measured, 0)
+    + lowering_rate(measured) * max(measured - target, 0)
+}
+
 pub fn estimate(measured: Reading, target: Centihertz) -> Nanograms {
+  claim result == bronze(measured, target)
+
+  // No change of pitch is free.
+  claim if target == measured { result == 0 } else { result > 0 }
+
   if target >= measured {
     raising_rate(measured) * (target - measured)
   } else {

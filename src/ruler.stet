@@ -38,9 +38,15 @@ pub fn Ruler.around(lowest: Reading, highest: Reading, reach: Allowance) -> Rule
 
 pub fn Ruler.has(self, pitch: Centihertz) -> Bool { @first <= pitch < @first + @marks.size }
 
+// Where a pitch lies, in cents above 1 Hz.
+pub spec fn Ruler.position(self, pitch: Int) -> Int {
+  if @first <= pitch < @first + @marks.size { @marks[pitch - @first] } else { 0 }
+}
+
 // The interval from one pitch to another, which is negative if it falls.
 pub fn Ruler.shift(self, from: Centihertz, to: Centihertz) -> Microcents {
   require @has(from) and @has(to)
+  claim result == @position(to) - @position(from)
 
   @marks[to - @first] - @marks[from - @first]
 }
@@ -48,6 +54,9 @@ pub fn Ruler.shift(self, from: Centihertz, to: Centihertz) -> Microcents {
 // The pitches that `from` reaches by a shift of `least..=most`.
 pub fn Ruler.reached(self, from: Centihertz, least: Microcents, most: Microcents) -> Span {
   require @has(from)
+  claim every pitch: Int {
+    result.has(pitch) == (@has(pitch) and least <= @position(pitch) - @position(from) <= most)
+  }
 
   origin = @marks[from - @first]
   Span {
