@@ -2,6 +2,7 @@
 import ./beating { Target, as_measured, cheapest }
 import ./job { Job }
 import ./readings { Pair }
+import ./rules
 
 pub type Verdict =
   | already_even
@@ -23,6 +24,19 @@ fn is_within_reach(job: Job, pair: Pair) -> Bool {
 
 pub fn verdict(job: Job, pair: Pair, target: Target) -> Verdict {
   require job.ruler.has(pair.low) and job.ruler.has(pair.high)
+  claim result.is_left_uneven() == not job.limits.beats.is_even(target)
+  claim (result is :already_even)
+    == (job.limits.beats.is_even(target) and rules.is_untouched(pair, target))
+
+  // The tuner is never told that a pair is out of reach when safe moves would fix it.
+  claim if result is :out_of_reach {
+    every fix: Target {
+      if rules.is_safe_move(job, pair.low, fix.low)
+          and rules.is_safe_move(job, pair.high, fix.high) {
+        not job.limits.beats.is_even(fix)
+      }
+    }
+  }
 
   beats = job.limits.beats
   if not beats.has(target.beat()) {

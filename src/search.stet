@@ -12,6 +12,9 @@ import ./beating { Target, as_measured, cheapest, filing_for }
 import ./cents { Microcents }
 import ./job { Job }
 import ./readings { Pair }
+import ./rules
+
+part proofs/search
 
 // The shifts that a key may make.
 data Band { least: Microcents, most: Microcents }
@@ -37,8 +40,15 @@ fn Score.is_better_than(self, other: Score) -> Bool {
 }
 
 fn scored(job: Job, take targets: List<Target>) -> Plan {
+  require targets.size == job.pairs.size
+  claim result.targets == old targets and is_scored(job, result)
+
   var uneven = 0, filing: i128 = 0
   for i, pair in job.pairs {
+    invariant uneven == rules.uneven_count(job, targets[..i])
+    invariant filing == rules.total_bronze(job, targets[..i])
+
+    proof one_more_pair(job, targets, i)
     if not job.limits.beats.has(targets[i].beat()) { uneven += 1 }
     filing += filing_for(pair, targets[i])
   }
@@ -49,6 +59,12 @@ fn scored(job: Job, take targets: List<Target>) -> Plan {
 // Returns none if the pair can't be made even within the bands, nor left as it is.
 fn draft_pair(job: Job, pair: Pair, bands: Bands) -> Target? {
   require job.ruler.has(pair.low) and job.ruler.has(pair.high)
+  claim if result is some(target) { fits(job, bands, pair, target) }
+  claim every rival: Target {
+    if fits(job, bands, pair, rival) {
+      result is some(target) and is_as_good_for(job, pair, target, rival)
+    }
+  }
 
   lows = job.ruler.reached(pair.low, bands.low.least, bands.low.most)
   highs = job.ruler.reached(pair.high, bands.high.least, bands.high.most)
@@ -60,20 +76,62 @@ fn draft_pair(job: Job, pair: Pair, bands: Bands) -> Target? {
 
 // The best plan within the bands, with no regard for the leeway.
 fn draft(job: Job, bands: Bands) -> Plan? {
+  claim is_draft(job, bands, result)
+
   var targets = List<Target>()
-  for pair in job.pairs { targets.push(try draft_pair(job, pair, bands)) }
+  for i, pair in job.pairs {
+    invariant targets.size == i
+    invariant every j in 0..i { fits(job, bands, job.pairs[j], targets[j]) }
+    invariant every rival: List<Target> {
+      if all_fit(job, bands, rival) {
+        every j in 0..i { is_as_good_for(job, job.pairs[j], targets[j], rival[j]) }
+      }
+    }
+
+    targets.push(try draft_pair(job, pair, bands))
+  }
+
+  prove every rival: List<Target> {
+    if all_fit(job, bands, rival) { rules.is_as_good(job, targets, rival) }
+  } by {
+    pair_by_pair(job, targets, rival, targets.size)
+  }
+
   scored(job, targets)
 }
 
 // The most that any interval changes when its keys make these shifts.
 fn spread(shifts: [Microcents]) -> Microcents {
+  claim every a in shifts {
+    every b in shifts { a - b <= result }
+  }
+
+  claim result == 0 or any a in shifts {
+    any b in shifts { a - b == result }
+  }
+
   if shifts.min() is some(least) and shifts.max() is some(most) { most - least } else { 0 }
 }
 
 // Returns the most that any interval changes among the low keys, and among the high keys.
 pub fn interval_changes(job: Job, targets: [Target]) -> (Microcents, Microcents) {
+  require targets.size == job.pairs.size
+  claim if max(result.0, result.1) <= job.limits.leeway { rules.keeps_scale(job, targets) }
+  claim every bands: Bands {
+    if all_fit(job, bands, targets) and not targets.is_empty() {
+      result.0 <= bands.low.most - bands.low.least
+        and result.1 <= bands.high.most - bands.high.least
+    }
+  }
+
   var lows = List<Microcents>(), highs = List<Microcents>()
   for i, pair in job.pairs {
+    invariant lows.size == i and highs.size == i
+    invariant every j in 0..i {
+      lows[j] == rules.interval(job, job.pairs[j].low, targets[j].low)
+        and highs[j] == rules.interval(job, job.pairs[j].high, targets[j].high)
+    }
+
     lows.push(job.ruler.shift(pair.low, targets[i].low))
     highs.push(job.ruler.shift(pair.high, targets[i].high))
   }
@@ -83,6 +141,20 @@ pub fn interval_changes(job: Job, targets: [Target]) -> (Microcents, Microcents)
 
 // Splits a band in which the targets bend the scale, or returns none if they keep it.
 fn split(job: Job, bands: Bands, targets: [Target]) -> (Bands, Bands)? {
+  require targets.size == job.pairs.size
+  claim if result is none { rules.keeps_scale(job, targets) }
+  claim if result is some((flat, sharp)) {
+    every rival: List<Target> {
+      if all_fit(job, bands, rival) and rules.keeps_scale(job, rival) {
+        all_fit(job, flat, rival) or all_fit(job, sharp, rival)
+      }
+    }
+  }
+
+  claim if result is some((flat, sharp)) and all_fit(job, bands, targets) {
+    is_inside(flat, bands) and is_inside(sharp, bands)
+  }
+
   leeway = job.limits.leeway
   (low_change, high_change) = interval_changes(job, targets)
   if low_change <= leeway and high_change <= leeway { return none }
@@ -98,6 +170,16 @@ fn split(job: Job, bands: Bands, targets: [Target]) -> (Bands, Bands)? {
 
 // Replaces `best` if there's a better plan within the bands, whose draft is `drafted`.
 fn explore(job: Job, bands: Bands, drafted: Plan?, edit best: Plan) {
+  proved require is_in_reach(job, bands) and is_draft(job, bands, drafted)
+  proved require rules.is_allowed(job, best.targets) and is_scored(job, best)
+  claim rules.is_allowed(job, best.targets) and is_scored(job, best)
+  claim rules.is_as_good(job, best.targets, (old best).targets)
+  claim every rival: List<Target> {
+    if all_fit(job, bands, rival) and rules.keeps_scale(job, rival) {
+      rules.is_as_good(job, best.targets, rival)
+    }
+  }
+
   plan = drafted else return
   if not plan.score.is_better_than(best.score) { return }
   (flat, sharp) = split(job, bands, plan.targets) else {
@@ -119,7 +201,25 @@ fn explore(job: Job, bands: Bands, drafted: Plan?, edit best: Plan) {
 
 // Returns a target for each pair. A pair that can't be fixed keeps its measured pitches.
 pub fn best_targets(job: Job) -> List<Target> {
-  var best = scored(job, job.pairs.map(pair => as_measured(pair)))
+  claim rules.is_allowed(job, result)
+  claim every rival: List<Target> {
+    if rules.is_allowed(job, rival) { rules.is_as_good(job, result, rival) }
+  }
+
+  // No filing leaves the low partner level with the high one, or above it.
+  claim every i, pair in job.pairs {
+    rules.is_untouched(pair, result[i]) or result[i].low < result[i].high
+  }
+
+  // No bronze is filed in vain: unless more pairs end up even, every key is left as it is.
+  claim if rules.uneven_count(job, result) >= rules.uneven_count(job, job.pairs.map(as_measured)) {
+    every i, pair in job.pairs { rules.is_untouched(pair, result[i]) }
+  } by {
+    free_only_if_untouched(job, job.pairs.map(as_measured), job.pairs.size)
+    free_only_if_untouched(job, result, job.pairs.size)
+  }
+
+  var best = scored(job, job.pairs.map(as_measured))
   widest = Band { least: -job.limits.max_move, most: job.limits.max_move }
   bands = Bands { low: widest, high: widest }
   explore(job, bands, draft(job, bands), edit best)

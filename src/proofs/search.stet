@@ -1,0 +1,81 @@
+// Why the search misses no plan.
+part of search
+
+spec fn fits(job: Job, bands: Bands, pair: Pair, target: Target) -> Bool {
+  job.ruler.has(target.low)
+    and job.ruler.has(target.high)
+    and bands.low.least <= rules.interval(job, pair.low, target.low) <= bands.low.most
+    and bands.high.least <= rules.interval(job, pair.high, target.high) <= bands.high.most
+    and (job.limits.beats.is_even(target) or rules.is_untouched(pair, target))
+}
+
+spec fn all_fit(job: Job, bands: Bands, targets: [Target]) -> Bool {
+  targets.size == job.pairs.size
+    and every i, pair in job.pairs { fits(job, bands, pair, targets[i]) }
+}
+
+spec fn is_inside(inner: Bands, outer: Bands) -> Bool {
+  outer.low.least <= inner.low.least
+    and inner.low.most <= outer.low.most
+    and outer.high.least <= inner.high.least
+    and inner.high.most <= outer.high.most
+}
+
+spec fn is_in_reach(job: Job, bands: Bands) -> Bool {
+  widest = Band { least: -job.limits.max_move, most: job.limits.max_move }
+  is_inside(bands, Bands { low: widest, high: widest })
+}
+
+spec fn is_scored(job: Job, plan: Plan) -> Bool {
+  plan.score.uneven == rules.uneven_count(job, plan.targets)
+    and plan.score.filing == rules.total_bronze(job, plan.targets)
+}
+
+spec fn is_as_good_for(job: Job, pair: Pair, target: Target, rival: Target) -> Bool {
+  (is_even, rival_is_even) = (job.limits.beats.is_even(target), job.limits.beats.is_even(rival))
+  (is_even and not rival_is_even)
+    or (is_even == rival_is_even
+      and beating.bronze_for(pair, target) <= beating.bronze_for(pair, rival))
+}
+
+// What `draft` returns: the best plan that fits the bands, if any does.
+spec fn is_draft(job: Job, bands: Bands, drafted: Plan?) -> Bool {
+  (if drafted is some(plan) { all_fit(job, bands, plan.targets) and is_scored(job, plan) })
+    and every rival: List<Target> {
+      if all_fit(job, bands, rival) {
+        drafted is some(plan) and rules.is_as_good(job, plan.targets, rival)
+      }
+    }
+}
+
+proof fn one_more_pair(job: Job, targets: [Target], count: Int) {
+  require 0 <= count < targets.size == job.pairs.size
+  claim rules.total_bronze(job, targets[..count + 1])
+    == rules.total_bronze(job, targets[..count])
+      + beating.bronze_for(job.pairs[count], targets[count])
+}
+
+// A plan that's as good for each pair is as good in all.
+proof fn pair_by_pair(job: Job, targets: [Target], rival: [Target], count: Int) {
+  require 0 <= count <= job.pairs.size and job.pairs.size == targets.size == rival.size
+  require every i, pair in job.pairs { is_as_good_for(job, pair, targets[i], rival[i]) }
+  claim rules.is_as_good(job, targets[..count], rival[..count])
+
+  if count > 0 {
+    pair_by_pair(job, targets, rival, count - 1)
+    one_more_pair(job, targets, count - 1)
+    one_more_pair(job, rival, count - 1)
+  }
+}
+
+proof fn free_only_if_untouched(job: Job, targets: [Target], count: Int) {
+  require 0 <= count <= job.pairs.size == targets.size
+  claim rules.total_bronze(job, targets[..count]) >= 0
+  claim (rules.total_bronze(job, targets[..count]) == 0)
+    == every i in 0..count { rules.is_untouched(job.pairs[i], targets[i]) }
+
+  if count > 0 {
+    free_only_if_untouched(job, targets, count - 1)
+    one_more_pair(job, targets, count - 1)
+  }
+}
