@@ -45,7 +45,6 @@ fn scored(job: Job, take targets: List<Target>) -> Plan {
 
   var uneven = 0, filing: i128 = 0
   for i, pair in job.pairs {
-    invariant uneven == rules.uneven_count(job, targets[..i])
     invariant filing == rules.total_bronze(job, targets[..i])
 
     proof one_more_pair(job, targets, i)

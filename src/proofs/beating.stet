@@ -52,9 +52,7 @@ proof fn is_no_dearer(pair: Pair, lows: Span, highs: Span, target: Target, rival
 
   claim bronze_for(pair, target) <= bronze_for(pair, rival)
 
-  costs_from_nearest(pair.low, lows, target.low)
   costs_from_nearest(pair.low, lows, rival.low)
-  costs_from_nearest(pair.high, highs, target.high)
   costs_from_nearest(pair.high, highs, rival.high)
   if widens {
     (low_rate, high_rate) = (lowering_rate(pair.low), raising_rate(pair.high))

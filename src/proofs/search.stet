@@ -64,7 +64,6 @@ proof fn pair_by_pair(job: Job, targets: [Target], rival: [Target], count: Int) 
   if count > 0 {
     pair_by_pair(job, targets, rival, count - 1)
     one_more_pair(job, targets, count - 1)
-    one_more_pair(job, rival, count - 1)
   }
 }
 
