@@ -1,5 +1,7 @@
 // These tests run the real main on a simulated machine.
+import system { FakeDisk, FakeEnv, FakeLog, FakeStdout }
 import server/scenarios { CommandResult, run_command, write_file }
+import ./libm { Libm }
 
 const readings_file = "instrument,key,low_hz,high_hz\njublag,ding,280,287\njublag,dong,300,306.8\n"
 
@@ -62,4 +64,16 @@ test "a file that's missing or wrong gets no sheet" with scenarios {
     expect run_command("x --beat 7 --max-move 20 --leeway 5")
       == CommandResult { exit_code: 2, stderr }
   })
+}
+
+test "there's no sheet if glibc's answers fail their check"
+    with Env = FakeEnv.new(),
+      Fs, Disk = FakeDisk.new(),
+      Log = FakeLog.new(),
+      Stdout, Console = FakeStdout.new() {
+  Fs.files["in"] = copy readings_file.bytes
+  Env.arguments = ["in", "--beat", "7", "--max-move", "20", "--leeway", "5"]
+  Libm.exp2.answer_next([])
+  expect main() == 2 and Stdout.out == ""
+  expect Log.lines.any(line => line.contains("log2 and exp2 disagree"))
 }
