@@ -20,3 +20,17 @@
 4. A pair that can't be fixed isn't touched at all, and the sheet says so.
 5. No plan within my limits fixes more pairs, or fixes as many with less filing.
 6. No figure in cents is used unless exp2 turns it back into the ratio that log2 was given.
+
+## Other rules that a user would notice
+- Pitches are from 20 to 20,000 Hz, the beat is above 0 and at most 20,000 Hz, and both limits are
+  from 0 to 1,200 cents. A number with more than two decimals is refused, and never rounded.
+- The tolerance has to be less than the beat, or partners could meet or cross.
+- A pair outside the tolerance is filed just to its edge, since that's the least filing.
+- A pair is never partly fixed, and one that's left alone still counts in the scale's intervals.
+- Every pair counts the same. If pairs can't all be fixed together, the plan with the most even pairs
+  wins, and then the one with the least filing.
+- The gamelan's overall pitch isn't held, beyond the limit on each key.
+- An instrument's keys need different names, such as "1 dong" and "6 dong". Case is ignored.
+- Columns may come in any order. Other columns and empty rows are ignored, and a file with no pairs
+  is an error.
+- The sheet keeps the file's order within each section, and rounds cents toward zero.
