@@ -17,8 +17,20 @@ fn is_same_ratio(original: F64, converted_back: F64) -> Bool {
   (converted_back - original).abs() <= original * max_relative_error
 }
 
+// Rule 6: exp2 was given this very figure, in octaves, and answered with the ratio. The numbers are
+// written out, so that a slip in the constants above can't change the rule too.
+pub spec fn is_confirmed(interval: Int, ratio: F64) -> Bool {
+  any Libm.exp2(asked) returned answers {
+    any i in 0..min(asked.size, answers.size) {
+      identical(asked[i], F64(interval) / 1.2e9) and (answers[i] - ratio).abs() <= ratio * 3.0e-10
+    }
+  }
+}
+
 pub fn from_ratios(ratios: [F64]) -> List<Microcents> {
-  claim if succeeds { result.size == ratios.size }
+  claim if succeeds {
+    result.size == ratios.size and every i, ratio in ratios { is_confirmed(result[i], ratio) }
+  }
 
   var intervals = List<Microcents>()
   for octaves in Libm.log2(ratios) {

@@ -29,3 +29,8 @@ test "a NaN from exp2 doesn't pass for a match" {
   Libm.exp2.answer_next([F64.infinity() - F64.infinity()])
   expect from_ratios([2.0]) fails ConversionFailed {}
 }
+
+test "exp2 catches right figures that are in each other's places" {
+  Libm.log2.answer_next([2.0, 1.0])
+  expect from_ratios([2.0, 4.0]) fails ConversionFailed {}
+}
