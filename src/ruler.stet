@@ -28,6 +28,7 @@ pub type Ruler { first: Pitch, marks: List<Mark> }
 // Returns a ruler with every pitch that's within `reach` of the readings `lowest..=highest`.
 pub fn Ruler.around(lowest: Reading, highest: Reading, reach: Allowance) -> Ruler {
   require lowest <= highest
+  claim if succeeds { result.is_confirmed() }
 
   // Up to an octave, 2^x is at most 1 + x, so these ends are far enough out.
   first = lowest * cents.octave / (cents.octave + reach)
@@ -41,6 +42,13 @@ pub fn Ruler.has(self, pitch: Centihertz) -> Bool { @first <= pitch < @first + @
 // Where a pitch lies, in cents above 1 Hz.
 pub spec fn Ruler.position(self, pitch: Int) -> Int {
   if @first <= pitch < @first + @marks.size { @marks[pitch - @first] } else { 0 }
+}
+
+// Each figure belongs to its own pitch: exp2 turned it back into that pitch in hertz.
+pub spec fn Ruler.is_confirmed(self) -> Bool {
+  every pitch: Pitch {
+    if @has(pitch) { cents.is_confirmed(@position(pitch), F64(pitch) / 100.0) }
+  }
 }
 
 // The interval from one pitch to another, which is negative if it falls.
