@@ -9,11 +9,20 @@ pub data Limits {
   leeway: Allowance,    // how much any interval may change
 }
 
-pub data Job { pairs: List<Pair>, limits: Limits, ruler: Ruler }
-  where every pair in pairs { ruler.has(pair.low) and ruler.has(pair.high) }
+pub type Job {
+  pub readonly pairs: List<Pair>,
+  pub readonly limits: Limits,
+  pub readonly ruler: Ruler,
+} where every pair in pairs { ruler.has(pair.low) and ruler.has(pair.high) }
+  // The search only tries the ruler's pitches, so it has to have all that a key may move to.
+  claim every pair in @pairs {
+    @ruler.covers(pair.low, @limits.max_move) and @ruler.covers(pair.high, @limits.max_move)
+  }
 
 pub fn Job.new(pairs: [Pair], limits: Limits) -> Job {
   require not pairs.is_empty()
+  claim if succeeds { result.pairs == pairs and result.limits == limits }
+  claim if succeeds { result.ruler.is_confirmed() }
 
   pitches = pairs.map(pair => pair.low) + pairs.map(pair => pair.high)
   lowest = pitches.min() else panic("there's a pair")

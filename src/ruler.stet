@@ -2,6 +2,8 @@
 // any two pitches by a subtraction, without floats and without calling C.
 import ./cents { Microcents }
 
+part proofs/ruler
+
 // Pitches and beat rates are whole hundredths of a hertz.
 pub type Centihertz = Int
 
@@ -25,10 +27,34 @@ pub fn Span.has(self, pitch: Centihertz) -> Bool { @start <= pitch < @end }
 pub type Ruler { first: Pitch, marks: List<Mark> }
   where marks.is_sorted() and Pitch.of(first + marks.size) is not none
 
+// Whether `upper` is at most `reach` microcents above `lower`, by the definition of a cent and not
+// by a ruler. It's upper / lower <= 2^(reach / 1,200,000,000), raised to a power that makes it
+// exact.
+spec fn is_at_most_above(lower: Int, upper: Int, reach: Int) -> Bool {
+  opaque
+  upper.power(1_200_000_000) <= Int(2).power(reach) * lower.power(1_200_000_000)
+}
+
+// The ruler has every pitch that's truly within `reach` of `measured`, up or down.
+pub spec fn Ruler.covers(self, measured: Int, reach: Int) -> Bool {
+  every pitch: Int {
+    if pitch > 0
+        and is_at_most_above(measured, pitch, reach)
+        and is_at_most_above(pitch, measured, reach) {
+      @has(pitch)
+    }
+  }
+}
+
 // Returns a ruler with every pitch that's within `reach` of the readings `lowest..=highest`.
 pub fn Ruler.around(lowest: Reading, highest: Reading, reach: Allowance) -> Ruler {
   require lowest <= highest
   claim if succeeds { result.is_confirmed() }
+  claim if succeeds {
+    every measured in lowest..=highest { result.covers(measured, reach) }
+  } by {
+    reaches_far_enough(result, lowest, highest, reach)
+  }
 
   // Up to an octave, 2^x is at most 1 + x, so these ends are far enough out.
   first = lowest * cents.octave / (cents.octave + reach)

@@ -26,6 +26,15 @@ test "the ruler has every pitch that's within reach" {
   expect cents_between(reading, ruler.first + ruler.marks.size) > F64(reach)
 }
 
+// The proofs rely on glibc's exp2, so this compares the figures with another logarithm.
+test "each figure is its pitch's distance from 1 Hz, to the nearest millionth of a cent" {
+  reading = each(2000, 13_579, 2_000_000)
+  ruler = Ruler.around(reading, reading, 5 * cent)
+  for step, mark in ruler.marks {
+    expect (F64(mark) - cents_between(100, ruler.first + step) * 1.0e6).abs() < 0.501
+  }
+}
+
 test "the longest ruler passes its checks" {
   ruler = Ruler.around(2000, 2_000_000, octave)
   expect ruler.has(1000) and ruler.has(4_000_000)
