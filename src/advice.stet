@@ -4,6 +4,8 @@ import ./job { Job }
 import ./readings { Pair }
 import ./rules
 
+part proofs/advice
+
 pub type Verdict =
   | already_even
   | fixed
@@ -15,6 +17,7 @@ pub fn Verdict.is_left_uneven(self) -> Bool { self is :out_of_reach | :held_by_s
 
 fn is_within_reach(job: Job, pair: Pair) -> Bool {
   require job.ruler.has(pair.low) and job.ruler.has(pair.high)
+  claim result == rules.is_fixable(job, pair)
 
   max_move = job.limits.max_move
   lows = job.ruler.reached(pair.low, -max_move, max_move)
@@ -22,22 +25,33 @@ fn is_within_reach(job: Job, pair: Pair) -> Bool {
   cheapest(pair, lows, highs, job.limits.beats) is not none
 }
 
-pub fn verdict(job: Job, pair: Pair, target: Target) -> Verdict {
-  require job.ruler.has(pair.low) and job.ruler.has(pair.high)
-  claim result.is_left_uneven() == not job.limits.beats.is_even(target)
-  claim (result is :already_even)
-    == (job.limits.beats.is_even(target) and rules.is_untouched(pair, target))
+// What each verdict tells the tuner about the pair at `index`. No two are true of the same pair.
+pub spec fn is_true(verdict: Verdict, job: Job, targets: [Target], index: Int) -> Bool {
+  if not 0 <= index < job.pairs.size == targets.size { return false }
+  pair = job.pairs[index]
+  was_even = job.limits.beats.is_even(as_measured(pair))
+  is_even = job.limits.beats.is_even(targets[index])
+  is_untouched = rules.is_untouched(pair, targets[index])
+  match verdict {
+    :already_even => is_even and is_untouched
+    :fixed => is_even and not was_even
+    :moved_for_scale =>
+      is_even and not is_untouched and rules.is_moved_for_scale(job, targets, index)
+    :out_of_reach => not is_even and is_untouched and not rules.is_fixable(job, pair)
+    :held_by_scale => not is_even and is_untouched and rules.is_held_by_scale(job, targets, index)
+  }
+}
 
-  // The tuner is never told that a pair is out of reach when safe moves would fix it.
-  claim if result is :out_of_reach {
-    every fix: Target {
-      if rules.is_safe_move(job, pair.low, fix.low)
-          and rules.is_safe_move(job, pair.high, fix.high) {
-        not job.limits.beats.is_even(fix)
-      }
-    }
+// The reasons that blame the scale are only true of the best plan.
+pub fn verdict(job: Job, targets: [Target], index: Int) -> Verdict {
+  require 0 <= index < job.pairs.size == targets.size
+  proved require rules.is_best(job, targets)
+  claim is_true(result, job, targets, index) by {
+    if result is :held_by_scale { no_room_for_one_more(job, targets, index) }
+    if result is :moved_for_scale { not_filed_in_vain(job, targets, index) }
   }
 
+  (pair, target) = (job.pairs[index], targets[index])
   beats = job.limits.beats
   if not beats.has(target.beat()) {
     if is_within_reach(job, pair) { :held_by_scale } else { :out_of_reach }

@@ -1,5 +1,5 @@
 // The rules of NOTES.md, as claims state them. Each takes a job and a target for each of its pairs.
-import ./beating { Target, bronze_for }
+import ./beating { Target, as_measured, bronze_for }
 import ./job { Job }
 import ./readings { Pair }
 
@@ -56,9 +56,60 @@ pub spec fn total_bronze(job: Job, targets: [Target]) -> Int {
   range_list(0, count).sum(i => bronze_for(job.pairs[i], targets[i]))
 }
 
+pub proof fn one_more_pair(job: Job, targets: [Target], count: Int) {
+  require 0 <= count < targets.size == job.pairs.size
+  claim total_bronze(job, targets[..count + 1])
+    == total_bronze(job, targets[..count]) + bronze_for(job.pairs[count], targets[count])
+}
+
 // Rule 5.
 pub spec fn is_as_good(job: Job, targets: [Target], rival: [Target]) -> Bool {
   uneven_count(job, targets) < uneven_count(job, rival)
     or (uneven_count(job, targets) == uneven_count(job, rival)
       and total_bronze(job, targets) <= total_bronze(job, rival))
+}
+
+// Rules 1 to 5 together.
+pub spec fn is_best(job: Job, targets: [Target]) -> Bool {
+  is_allowed(job, targets) and every rival: List<Target> {
+    if is_allowed(job, rival) { is_as_good(job, targets, rival) }
+  }
+}
+
+// Safe moves could make the pair even, if the rest of the scale didn't matter.
+pub spec fn is_fixable(job: Job, pair: Pair) -> Bool {
+  any fix: Target {
+    is_safe_move(job, pair.low, fix.low)
+      and is_safe_move(job, pair.high, fix.high)
+      and job.limits.beats.is_even(fix)
+  }
+}
+
+// "Fixing it as well would bend the scale too far": safe moves could fix the pair, but every plan
+// that does so, and gives up none of the even pairs, breaks the leeway.
+pub spec fn is_held_by_scale(job: Job, targets: [Target], index: Int) -> Bool {
+  0 <= index < job.pairs.size == targets.size
+    and is_fixable(job, job.pairs[index])
+    and every rival: List<Target> {
+      if moves_safely(job, rival)
+          and fixes_or_leaves(job, rival)
+          and job.limits.beats.is_even(rival[index])
+          and keeps_even_pairs(job, targets, rival) {
+        not keeps_scale(job, rival)
+      }
+    }
+}
+
+pub spec fn keeps_even_pairs(job: Job, targets: [Target], rival: [Target]) -> Bool {
+  rival.size == targets.size and every i, target in targets {
+    if job.limits.beats.is_even(target) { job.limits.beats.is_even(rival[i]) }
+  }
+}
+
+// "Keeps the scale": the pair was even as it was measured, but to follow the rest of the plan and
+// leave this pair alone would break the leeway.
+pub spec fn is_moved_for_scale(job: Job, targets: [Target], index: Int) -> Bool {
+  0 <= index < job.pairs.size == targets.size
+    and job.limits.beats.is_even(as_measured(job.pairs[index]))
+    and not keeps_scale(job, targets.with_item_at(index, as_measured(job.pairs[index])))
 }

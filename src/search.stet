@@ -47,7 +47,7 @@ fn scored(job: Job, take targets: List<Target>) -> Plan {
   for i, pair in job.pairs {
     invariant filing == rules.total_bronze(job, targets[..i])
 
-    proof one_more_pair(job, targets, i)
+    proof rules.one_more_pair(job, targets, i)
     if not job.limits.beats.has(targets[i].beat()) { uneven += 1 }
     filing += filing_for(pair, targets[i])
   }

@@ -7,6 +7,7 @@ import ./filing
 import ./job { Job, Limits }
 import ./readings { Hertz, Row }
 import ./ruler { Centihertz, Reading }
+import ./rules
 import ./search
 
 type Cents = Decimal(2)
@@ -140,13 +141,10 @@ fn summary(job: Job, entries: [Entry], targets: [Target]) -> Text {
 
 pub fn write(rows: [Row], job: Job, targets: [Target]) -> Text {
   require rows.size == job.pairs.size == targets.size
+  proved require rules.is_best(job, targets)
 
   entries = List.filled_by(rows.size, i => {
-    Entry {
-      row: rows[i],
-      target: targets[i],
-      verdict: advice.verdict(job, job.pairs[i], targets[i]),
-    }
+    Entry { row: rows[i], target: targets[i], verdict: advice.verdict(job, targets, i) }
   })
 
   var sheet = heading(job.limits)

@@ -48,13 +48,6 @@ spec fn is_draft(job: Job, bands: Bands, drafted: Plan?) -> Bool {
     }
 }
 
-proof fn one_more_pair(job: Job, targets: [Target], count: Int) {
-  require 0 <= count < targets.size == job.pairs.size
-  claim rules.total_bronze(job, targets[..count + 1])
-    == rules.total_bronze(job, targets[..count])
-      + beating.bronze_for(job.pairs[count], targets[count])
-}
-
 // A plan that's as good for each pair is as good in all.
 proof fn pair_by_pair(job: Job, targets: [Target], rival: [Target], count: Int) {
   require 0 <= count <= job.pairs.size and job.pairs.size == targets.size == rival.size
@@ -63,7 +56,7 @@ proof fn pair_by_pair(job: Job, targets: [Target], rival: [Target], count: Int) 
 
   if count > 0 {
     pair_by_pair(job, targets, rival, count - 1)
-    one_more_pair(job, targets, count - 1)
+    rules.one_more_pair(job, targets, count - 1)
   }
 }
 
@@ -75,6 +68,6 @@ proof fn free_only_if_untouched(job: Job, targets: [Target], count: Int) {
 
   if count > 0 {
     free_only_if_untouched(job, targets, count - 1)
-    one_more_pair(job, targets, count - 1)
+    rules.one_more_pair(job, targets, count - 1)
   }
 }
