@@ -47,6 +47,11 @@ fn parse_row(cells: Cells, line: Int) -> Row {
   }
 }
 
+// Names are compared as a table prints them, since that's all that the tuner has to go by.
+fn name_key(name: Text) -> Text { unicode.name_key(unicode.format_table([[name]], [])) }
+
+fn Row.name(self) -> (Text, Text) { (name_key(@instrument), name_key(@key)) }
+
 fn parse_rows(text: Str) -> List<Row> {
   var reader = csv.named_reader(text, ',')
   reader.rename_columns(name => unicode.name_key(name))
@@ -59,7 +64,7 @@ fn parse_rows(text: Str) -> List<Row> {
     row = parse_row(reader.decode<Cells>(), line)
 
     // A key that's listed twice would be filed twice.
-    name = (unicode.name_key(row.instrument), unicode.name_key(row.key))
+    name = row.name()
     if lines.get(name) is some(earlier) {
       fail BadReadings {
         message: "line {line}: {row.instrument} {row.key} is already on line {earlier}",

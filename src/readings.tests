@@ -33,6 +33,15 @@ test "a key can't be listed twice, however it's capitalized" {
     == "line 4: Jublag DING is already on line 2"
 }
 
+// Text that's pasted into a spreadsheet can bring these marks along, and the sheet leaves them out.
+test "a key can't be listed twice by way of an invisible direction mark" {
+  mark = each("\u{200e}", "\u{200f}", "\u{61c}")
+  expect complaint("{header}jublag,ding,280,287\njublag,ding{mark},281,288")
+    .ends_with("is already on line 2")
+  expect complaint("{header}jublag,ding,280,287\n{mark}jublag,ding,281,288")
+    .ends_with("is already on line 2")
+}
+
 test "blank names, missing columns and empty files are refused" {
   expect complaint("{header} ,ding,280,287") == "line 2: instrument is blank"
   expect complaint("{header}jublag,,280,287") == "line 2: key is blank"
