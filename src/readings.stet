@@ -9,6 +9,14 @@ pub data Pair { low: Reading, high: Reading }
 
 pub data Row { instrument: Text, key: Text, pair: Pair }
 
+pub spec fn has_distinct_names(rows: [Row]) -> Bool {
+  every i, a in rows {
+    every j, b in rows {
+      if a.instrument == b.instrument and a.key == b.key { i == j }
+    }
+  }
+}
+
 pub data BadReadings { message: Text }
 
 data Cells { instrument: Text, key: Text, low_hz: Text, high_hz: Text }
@@ -37,6 +45,12 @@ fn parse_reading(cell: Str, column: Str, line: Int) -> Reading {
 }
 
 fn parse_row(cells: Cells, line: Int) -> Row {
+  // Each reading is the number in its own column.
+  claim if succeeds {
+    Hertz.read(cells.low_hz.trim()) == Hertz.units(result.pair.low)
+      and Hertz.read(cells.high_hz.trim()) == Hertz.units(result.pair.high)
+  }
+
   Row {
     instrument: parse_name(cells.instrument, "instrument", line),
     key: parse_name(cells.key, "key", line),
@@ -53,11 +67,16 @@ fn name_key(name: Text) -> Text { unicode.name_key(unicode.format_table([[name]]
 fn Row.name(self) -> (Text, Text) { (name_key(@instrument), name_key(@key)) }
 
 fn parse_rows(text: Str) -> List<Row> {
+  claim if succeeds { has_distinct_names(result) }
+
   var reader = csv.named_reader(text, ',')
   reader.rename_columns(name => unicode.name_key(name))
 
   var rows = List<Row>(), lines = Map<(Text, Text), Int>()
   while reader.next() {
+    invariant has_distinct_names(rows)
+    invariant every row in rows { lines.has(row.name()) }
+
     // Spreadsheets write an empty row as a line of commas.
     if reader.row.all(cell => cell.is_blank()) { continue }
     line = reader.line
@@ -79,7 +98,7 @@ fn parse_rows(text: Str) -> List<Row> {
 }
 
 pub fn parse(text: Str) -> List<Row> {
-  claim if succeeds { not result.is_empty() }
+  claim if succeeds { not result.is_empty() and has_distinct_names(result) }
 
   rows = parse_rows(text) catch e {
     match e {
