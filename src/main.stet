@@ -43,7 +43,7 @@ fn advise(options: Options) -> Bool {
   rows = readings.parse(io.read_text(options.file.path()))
   job = Job(rows.map(row => row.pair), options.limits())
   targets = search.best_targets(job)
-  io.write_stdout(sheet.write(rows, job, targets))
+  io.write_stdout(sheet.compose(rows, job, targets).text())
   targets.all(target => job.limits.beats.has(target.beat()))
 }
 

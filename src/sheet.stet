@@ -9,10 +9,23 @@ import ./readings { Hertz, Row }
 import ./ruler { Centihertz, Reading }
 import ./rules
 import ./search
+import ./sheet_rules
+
+part proofs/sheet
 
 type Cents = Decimal(2)
 
 data Entry { row: Row, target: Target, verdict: Verdict }
+
+// What a sheet says, before it's laid out. Each table is its lines, and each line is its cells.
+pub data Sheet {
+  heading: Text,
+  crossed: List<List<Text>>,
+  to_file: List<List<Text>>,
+  left_uneven: List<List<Text>>,
+  already_even: List<List<Text>>,
+  summary: Text,
+}
 
 fn hertz(pitch: Centihertz) -> Text { Hertz.units(pitch).text() }
 
@@ -33,15 +46,11 @@ fn heading(limits: Limits) -> Text {
     """
 }
 
-// A titled table, or nothing if it has no rows.
-fn section(title: Str, columns: [(Str, unicode.Align)], rows: [List<Text>]) -> Text {
-  if rows.is_empty() { return "" }
-  var lines: List<List<Text>> = [columns.map(((name, _)) => "{name}")]
-  lines.extend(rows)
-  "\n{title}\n" + unicode.format_table(lines, columns.map(((_, align)) => align))
-}
-
 fn instruction(job: Job, entry: Entry, partner: Str, from: Reading, to: Centihertz) -> List<Text> {
+  require from != to
+  claim sheet_rules.names_key(result, entry.row, partner)
+  claim sheet_rules.gives_move(result, job, from, to) and ends_instruction(result, entry)
+
   shift = job.ruler.shift(from, to)
   (action, sign) = if to > from { ("RAISE", "+") } else { ("LOWER", "-") }
   [
@@ -58,57 +67,38 @@ fn instruction(job: Job, entry: Entry, partner: Str, from: Reading, to: Centiher
   ]
 }
 
-fn keys_to_file(job: Job, entries: [Entry]) -> Text {
-  var rows = List<List<Text>>()
-  for entry in entries {
+fn keys_to_file(job: Job, entries: [Entry]) -> List<List<Text>> {
+  proved require has_distinct_names(entries)
+  claim lists_moves_up_to(result, job, entries, entries.size)
+
+  var lines = List<List<Text>>()
+  for i, entry in entries {
+    invariant lists_moves_up_to(lines, job, entries, i)
+
     (pair, target) = (entry.row.pair, entry.target)
     if target.low != pair.low {
-      rows.push(instruction(job, entry, "low", pair.low, target.low))
+      lines.push(instruction(job, entry, "low", pair.low, target.low))
     }
 
     if target.high != pair.high {
-      rows.push(instruction(job, entry, "high", pair.high, target.high))
+      lines.push(instruction(job, entry, "high", pair.high, target.high))
     }
   }
 
-  section(
-    "TO FILE (raise at the ends, lower under the middle)",
-    [
-      ("Instrument", :left),
-      ("Key", :left),
-      ("Partner", :left),
-      ("Do", :left),
-      ("From Hz", :right),
-      ("To Hz", :right),
-      ("Cents", :right),
-      ("Grams", :right),
-      ("Beat Hz", :right),
-    ],
-    rows,
-  )
+  lines
 }
 
 // Lists the pairs for which `note` has something to say.
-fn pairs_noted(title: Str, entries: [Entry], note: fn(Entry) -> Text?) -> Text {
-  var rows = List<List<Text>>()
+fn pairs_noted(entries: [Entry], note: fn(Entry) -> Text?) -> List<List<Text>> {
+  var lines = List<List<Text>>()
   for entry in entries {
     text = note(entry) else continue
     Row { instrument, key, pair } = entry.row
     beat = as_measured(pair).beat()
-    rows.push([instrument, key, hertz(pair.low), hertz(pair.high), hertz(beat), text])
+    lines.push([instrument, key, hertz(pair.low), hertz(pair.high), hertz(beat), text])
   }
 
-  section(
-    title,
-    [
-      ("Instrument", :left),
-      ("Key", :left),
-      ("Low Hz", :right),
-      ("High Hz", :right),
-      ("Beat Hz", :right),
-    ],
-    rows,
-  )
+  lines
 }
 
 fn crossing_warning(entry: Entry) -> Text? {
@@ -139,24 +129,73 @@ fn summary(job: Job, entries: [Entry], targets: [Target]) -> Text {
     """
 }
 
-pub fn write(rows: [Row], job: Job, targets: [Target]) -> Text {
+fn entries_for(rows: [Row], job: Job, targets: [Target]) -> List<Entry> {
   require rows.size == job.pairs.size == targets.size
   proved require rules.is_best(job, targets)
+  claim are_entries_for(result, rows, job, targets)
 
-  entries = List.filled_by(rows.size, i => {
-    Entry { row: rows[i], target: targets[i], verdict: advice.verdict(job, targets, i) }
-  })
+  var entries = List<Entry>()
+  for i, row in rows {
+    invariant are_entries_for(entries, rows[..i], job, targets)
 
-  var sheet = heading(job.limits)
-  sheet += pairs_noted("MEASURE AGAIN BEFORE YOU FILE", entries, crossing_warning)
-  sheet += keys_to_file(job, entries)
-  sheet += pairs_noted("CAN'T BE FIXED WITHIN YOUR LIMITS: LEAVE ALONE", entries, entry => {
-    why_left_alone(entry.verdict)
-  })
+    entries.push(Entry { row, target: targets[i], verdict: advice.verdict(job, targets, i) })
+  }
 
-  sheet += pairs_noted("ALREADY EVEN: LEAVE ALONE", entries, entry => {
-    if entry.verdict is :already_even { "" } else { none }
-  })
+  entries
+}
 
-  sheet + summary(job, entries, targets)
+pub fn compose(rows: [Row], job: Job, targets: [Target]) -> Sheet {
+  require rows.size == job.pairs.size == targets.size
+  proved require readings.has_distinct_names(rows) and sheet_rules.is_job_for(job, rows)
+  proved require rules.is_best(job, targets)
+  claim sheet_rules.lists_moves(result.to_file, rows, job, targets)
+
+  entries = entries_for(rows, job, targets)
+  Sheet {
+    heading: heading(job.limits),
+    crossed: pairs_noted(entries, crossing_warning),
+    to_file: keys_to_file(job, entries),
+    left_uneven: pairs_noted(entries, entry => why_left_alone(entry.verdict)),
+    already_even: pairs_noted(entries, entry => {
+      if entry.verdict is :already_even { "" } else { none }
+    }),
+    summary: summary(job, entries, targets),
+  }
+}
+
+const key_columns: List<(Text, unicode.Align)> = [
+  ("Instrument", :left),
+  ("Key", :left),
+  ("Partner", :left),
+  ("Do", :left),
+  ("From Hz", :right),
+  ("To Hz", :right),
+  ("Cents", :right),
+  ("Grams", :right),
+  ("Beat Hz", :right),
+]
+
+const pair_columns: List<(Text, unicode.Align)> = [
+  ("Instrument", :left),
+  ("Key", :left),
+  ("Low Hz", :right),
+  ("High Hz", :right),
+  ("Beat Hz", :right),
+]
+
+// A titled table, or nothing if it has no rows.
+fn section(title: Str, columns: [(Text, unicode.Align)], rows: [List<Text>]) -> Text {
+  if rows.is_empty() { return "" }
+  var lines: List<List<Text>> = [columns.map(((name, _)) => name)]
+  lines.extend(rows)
+  "\n{title}\n" + unicode.format_table(lines, columns.map(((_, align)) => align))
+}
+
+pub fn Sheet.text(self) -> Text {
+  @heading
+    + section("MEASURE AGAIN BEFORE YOU FILE", pair_columns, @crossed)
+    + section("TO FILE (raise at the ends, lower under the middle)", key_columns, @to_file)
+    + section("CAN'T BE FIXED WITHIN YOUR LIMITS: LEAVE ALONE", pair_columns, @left_uneven)
+    + section("ALREADY EVEN: LEAVE ALONE", pair_columns, @already_even)
+    + @summary
 }

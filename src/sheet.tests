@@ -6,7 +6,7 @@ fn sheet_for(lines: Str, max_move: Int, leeway: Int) -> Text {
   beats = Beats { slowest: 700, fastest: 700 }
   limits = Limits { beats, max_move: max_move * cent, leeway: leeway * cent }
   job = Job(rows.map(row => row.pair), limits)
-  write(rows, job, search.best_targets(job))
+  compose(rows, job, search.best_targets(job)).text()
 }
 
 test "a sheet with every section" {

@@ -1,0 +1,69 @@
+// What the bench sheet has to say, as claims state it. A line of a table is a list of its cells.
+import ./beating { Target }
+import ./job { Job }
+import ./readings { Row }
+import ./rules
+
+// The job's pairs are those of the file's rows, in order.
+pub spec fn is_job_for(job: Job, rows: [Row]) -> Bool {
+  job.pairs.size == rows.size and every i, row in rows { job.pairs[i] == row.pair }
+}
+
+pub spec fn hertz(centihertz: Int) -> [u8] { fixed_point_text(centihertz, 2) }
+
+pub spec fn cents(microcents: Int) -> [u8] { fixed_point_text(microcents / 10_000, 2) }
+
+pub spec fn names_pair(line: [Text], row: Row) -> Bool {
+  line.size >= 2 and line[0] == row.instrument and line[1] == row.key
+}
+
+pub spec fn names_key(line: [Text], row: Row, partner: Str) -> Bool {
+  names_pair(line, row) and line.size >= 3 and line[2] == partner
+}
+
+pub spec fn once_if(condition: Bool) -> Int {
+  if condition { 1 } else { 0 }
+}
+
+// The columns Do, From Hz, To Hz and Cents.
+pub spec fn gives_move(line: [Text], job: Job, from: Int, to: Int) -> Bool {
+  shift = cents(rules.interval(job, from, to).abs())
+  line.size == 10
+    and line[4].bytes == hertz(from)
+    and line[5].bytes == hertz(to)
+    and ((to > from and line[3] == "RAISE" and line[6].bytes == "+".bytes + shift)
+      or (to < from and line[3] == "LOWER" and line[6].bytes == "-".bytes + shift))
+}
+
+// The line moves one of the row's keys to its own target, and gives the beat before and after.
+pub spec fn is_instruction(line: [Text], job: Job, row: Row, target: Target) -> Bool {
+  pair = row.pair
+  ((names_key(line, row, "low") and gives_move(line, job, pair.low, target.low))
+      or (names_key(line, row, "high") and gives_move(line, job, pair.high, target.high)))
+    and line[8].bytes
+      == hertz(pair.high - pair.low) + " -> ".bytes + hertz(target.high - target.low)
+}
+
+pub spec fn has_note(line: [Text], note: Str) -> Bool { line.last() is some(last) and last == note }
+
+// Each of the row's keys has one line if it moves, and none if it doesn't.
+pub spec fn has_line_per_move(lines: [List<Text>], row: Row, target: Target) -> Bool {
+  lines.count(line => names_key(line, row, "low")) == once_if(target.low != row.pair.low)
+    and lines.count(line => names_key(line, row, "high")) == once_if(target.high != row.pair.high)
+}
+
+// Rule 7, which is about the table TO FILE.
+pub spec fn lists_moves(lines: [List<Text>], rows: [Row], job: Job, targets: [Target]) -> Bool {
+  rows.size == targets.size
+    and (every i, row in rows { has_line_per_move(lines, row, targets[i]) })
+    and every line in lines {
+      any i, row in rows {
+        is_instruction(line, job, row, targets[i])
+          and if rules.is_moved_for_scale(job, targets, i) {
+            has_note(line, "keeps the scale")
+          } else {
+            has_note(line, "")
+          }
+      }
+    }
+}
