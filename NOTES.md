@@ -21,6 +21,7 @@
 5. No plan within my limits fixes more pairs, or fixes as many with less filing.
 6. No figure in cents is used unless exp2 turns it back into the ratio that log2 was given.
 7. The sheet tells me to file just the keys that the plan moves, each once, and the right way.
+8. The sheet blames the scale, for leaving a pair uneven or for filing a good one, only if it's true.
 
 ## Other rules that a user would notice
 - Pitches are from 20 to 20,000 Hz, the beat is above 0 and at most 20,000 Hz, and both limits are

@@ -90,8 +90,26 @@ fn keys_to_file(job: Job, entries: [Entry]) -> List<List<Text>> {
 
 // Lists the pairs for which `note` has something to say.
 fn pairs_noted(entries: [Entry], note: fn(Entry) -> Text?) -> List<List<Text>> {
+  proved require has_distinct_names(entries)
+  claim every entry in entries {
+    sheet_rules.lines_for(result, entry.row) == sheet_rules.once_if(note(entry) is not none)
+  }
+
+  claim every line in result {
+    any entry in entries { is_noted(line, entry, note(entry)) }
+  }
+
   var lines = List<List<Text>>()
-  for entry in entries {
+  for i, entry in entries {
+    invariant every j, other in entries {
+      sheet_rules.lines_for(lines, other.row)
+        == sheet_rules.once_if(j < i and note(other) is not none)
+    }
+
+    invariant every line in lines {
+      any other in entries { is_noted(line, other, note(other)) }
+    }
+
     text = note(entry) else continue
     Row { instrument, key, pair } = entry.row
     beat = as_measured(pair).beat()
@@ -149,6 +167,16 @@ pub fn compose(rows: [Row], job: Job, targets: [Target]) -> Sheet {
   proved require readings.has_distinct_names(rows) and sheet_rules.is_job_for(job, rows)
   proved require rules.is_best(job, targets)
   claim sheet_rules.lists_moves(result.to_file, rows, job, targets)
+  claim sheet_rules.lists_uneven(result.left_uneven, rows, job, targets)
+  claim sheet_rules.lists_even(result.already_even, rows, job, targets)
+  claim sheet_rules.lists_crossed(result.crossed, rows)
+
+  // The tuner is never told both to file a pair and to leave it alone, and no pair is forgotten.
+  claim every row in rows {
+    left_alone = sheet_rules.lines_for(result.left_uneven, row)
+      + sheet_rules.lines_for(result.already_even, row)
+    left_alone == if result.to_file.any(line => sheet_rules.names_pair(line, row)) { 0 } else { 1 }
+  }
 
   entries = entries_for(rows, job, targets)
   Sheet {

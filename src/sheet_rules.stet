@@ -67,3 +67,56 @@ pub spec fn lists_moves(lines: [List<Text>], rows: [Row], job: Job, targets: [Ta
       }
     }
 }
+
+// The columns of the tables that have a line for a pair.
+pub spec fn describes(line: [Text], row: Row) -> Bool {
+  names_pair(line, row)
+    and line.size == 6
+    and line[2].bytes == hertz(row.pair.low)
+    and line[3].bytes == hertz(row.pair.high)
+    and line[4].bytes == hertz(row.pair.high - row.pair.low)
+}
+
+pub spec fn lines_for(lines: [List<Text>], row: Row) -> Int {
+  lines.count(line => names_pair(line, row))
+}
+
+// Rules 4 and 8: each pair that stays uneven is listed once, with a reason that's true.
+pub spec fn lists_uneven(lines: [List<Text>], rows: [Row], job: Job, targets: [Target]) -> Bool {
+  rows.size == targets.size
+    and (every i, row in rows {
+      lines_for(lines, row) == once_if(not job.limits.beats.is_even(targets[i]))
+    })
+    and every line in lines {
+      any i, row in rows {
+        describes(line, row)
+          and if rules.is_fixable(job, row.pair) {
+            has_note(line, "fixing it as well would bend the scale too far")
+              and rules.is_held_by_scale(job, targets, i)
+          } else {
+            has_note(line, "its keys may not move far enough")
+          }
+      }
+    }
+}
+
+pub spec fn lists_even(lines: [List<Text>], rows: [Row], job: Job, targets: [Target]) -> Bool {
+  rows.size == targets.size
+    and (every i, row in rows {
+      lines_for(lines, row) == once_if(
+        job.limits.beats.is_even(targets[i]) and rules.is_untouched(row.pair, targets[i])
+      )
+    })
+    and every line in lines {
+      any row in rows { describes(line, row) }
+    }
+}
+
+pub spec fn lists_crossed(lines: [List<Text>], rows: [Row]) -> Bool {
+  (every row in rows {
+    lines_for(lines, row) == once_if(row.pair.low > row.pair.high)
+  })
+    and every line in lines {
+      any row in rows { describes(line, row) }
+    }
+}
