@@ -14,6 +14,15 @@ const weight_by_pitch = 1_000_000_000_000 * 30_000
 pub fn raising_rate(measured: Reading) -> Nanograms { weight_by_pitch / 2 / (measured * measured) }
 pub fn lowering_rate(measured: Reading) -> Nanograms { weight_by_pitch / 3 / (measured * measured) }
 
+// The code and the claims share those rates, so this ties them to README.md's formula. A centihertz
+// is 1 / measured of the pitch, and takes a half or a third as much of the weight.
+pub proof fn rates_follow_the_weight(measured: Reading) {
+  spec kilogram = 1_000_000_000_000
+  spec weight = kilogram * 300 * 100 / measured
+  claim raising_rate(measured) == weight / measured / 2
+  claim lowering_rate(measured) == weight / measured / 3
+}
+
 // The estimate as claims use it, for any target.
 pub spec fn bronze(measured: Reading, target: Int) -> Int {
   raising_rate(measured) * max(target - measured, 0)

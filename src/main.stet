@@ -6,6 +6,7 @@ import ./beating { Beats }
 import ./cents
 import ./job { Job, Limits }
 import ./readings { Hertz }
+import ./rules
 import ./search
 import ./sheet
 
@@ -30,7 +31,36 @@ Options is cli.Cli {
   tolerance as "--tolerance HZ"
 }
 
+// The options are in hundredths of a hertz or of a cent, and the limits on cents are in millionths.
+spec fn are_as_typed(limits: Limits, options: Options) -> Bool {
+  limits.beats.slowest == options.beat.units - options.tolerance.units
+    and limits.beats.fastest == options.beat.units + options.tolerance.units
+    and limits.max_move == options.max_move.units * 10_000
+    and limits.leeway == options.leeway.units * 10_000
+}
+
+// The text is the sheet for the file and the limits that the tuner gave, and all its cents passed
+// their check. `compose` requires the best plan for that job, and its claims say what's on the
+// sheet.
+spec fn is_sheet_for(text: [u8], options: Options) -> Bool {
+  any sheet.compose(rows, job, _) returned composed {
+    text == composed.text().bytes
+      and were_read_from(rows, options.file)
+      and are_as_typed(job.limits, options)
+      and job.ruler.is_confirmed()
+  }
+}
+
+spec fn were_read_from(rows: [readings.Row], file: cli.File) -> Bool {
+  any io.read_text(path, _) returned contents {
+    path == file.path()
+      and any readings.parse(parsed) returned found { parsed == contents and found == rows }
+  }
+}
+
 fn Options.limits(self) -> Limits {
+  claim are_as_typed(result, self)
+
   Limits {
     beats: Beats { slowest: (@beat - @tolerance).units, fastest: (@beat + @tolerance).units },
     max_move: @max_move.units * (cents.cent / 100),
@@ -40,6 +70,13 @@ fn Options.limits(self) -> Limits {
 
 // Prints the sheet, and returns whether every pair will be even.
 fn advise(options: Options) -> Bool {
+  claim before io.write_stdout(text) { is_sheet_for(text, options) }
+  claim if succeeds {
+    io.write_stdout returned _ and any sheet.compose(_, job, targets) returned _ {
+      result == (rules.uneven_count(job, targets) == 0)
+    }
+  }
+
   rows = readings.parse(io.read_text(options.file.path()))
   job = Job(rows.map(row => row.pair), options.limits())
   targets = search.best_targets(job)
@@ -52,6 +89,20 @@ fn report_error(message: Str) -> u8 {
 }
 
 fn main() -> u8 {
+  // Nothing is printed but the help, or one sheet for the options that were typed.
+  claim never uses Stdout except [cli.read, cli.report, io.write_stdout]
+  claim io.write_stdout.calls.size <= 1
+  claim before advise(given) {
+    any cli.read<Options>(_, _, _, _, _) returned typed { given == typed }
+  }
+
+  claim after cli.read<Options>(_, _, _, _, _) returned _ { advise called }
+  claim every advise(_) returned is_even {
+    result == if is_even { 0 } else { 1 }
+  }
+
+  claim if advise failed _ { result == 2 }
+
   options = cli.read<Options>("gamelan-tune") catch e { return cli.report(e) }
   is_all_even = advise(options) catch e {
     return match e {

@@ -154,6 +154,10 @@ fn split(job: Job, bands: Bands, targets: [Target]) -> (Bands, Bands)? {
     is_inside(flat, bands) and is_inside(sharp, bands)
   }
 
+  claim if result is some((flat, sharp)) and all_fit(job, bands, targets) {
+    room(flat) < room(bands) and room(sharp) < room(bands)
+  }
+
   leeway = job.limits.leeway
   (low_change, high_change) = interval_changes(job, targets)
   if low_change <= leeway and high_change <= leeway { return none }
@@ -179,6 +183,8 @@ fn explore(job: Job, bands: Bands, drafted: Plan?, edit best: Plan) {
     }
   }
 
+  decreases room(bands)
+
   plan = drafted else return
   if not plan.score.is_better_than(best.score) { return }
   (flat, sharp) = split(job, bands, plan.targets) else {
@@ -200,6 +206,7 @@ fn explore(job: Job, bands: Bands, drafted: Plan?, edit best: Plan) {
 
 // Returns a target for each pair. A pair that can't be fixed keeps its measured pitches.
 pub fn best_targets(job: Job) -> List<Target> {
+  claim terminates
   claim rules.is_allowed(job, result)
   claim every rival: List<Target> {
     if rules.is_allowed(job, rival) { rules.is_as_good(job, result, rival) }

@@ -21,6 +21,11 @@ spec fn is_inside(inner: Bands, outer: Bands) -> Bool {
     and inner.high.most <= outer.high.most
 }
 
+// Each split leaves less of this, so the search ends.
+spec fn room(bands: Bands) -> Int {
+  max(bands.low.most - bands.low.least, 0) + max(bands.high.most - bands.high.least, 0)
+}
+
 spec fn is_in_reach(job: Job, bands: Bands) -> Bool {
   widest = Band { least: -job.limits.max_move, most: job.limits.max_move }
   is_inside(bands, Bands { low: widest, high: widest })
