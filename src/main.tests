@@ -33,6 +33,24 @@ test "a pair within the tolerance isn't filed" with scenarios {
   })
 }
 
+test "each option sets its own limit, to the hundredth" with scenarios {
+  with_tool(() => {
+    result = run_command("--leeway 3.21 --tolerance 0.04 in --max-move 12.34 --beat 6.55")
+    expect result.stdout.lines()[1] == "Beat wanted: 6.51 to 6.59 Hz"
+    expect result.stdout.lines()[2]
+      == "A key may move 12.34 cents, and an interval may change 3.21."
+  })
+}
+
+test "a hundredth of a cent decides whether a key may move far enough" with scenarios {
+  with_tool(() => {
+    // The gentlest fix for dong lowers one key by 0.10 Hz and raises the other by as much, which is
+    // 0.577 cents and 0.564.
+    expect run_command("in --beat 7 --max-move 0.58 --leeway 5").exit_code == 0
+    expect run_command("in --beat 7 --max-move 0.57 --leeway 5").exit_code == 1
+  })
+}
+
 test "a limit that's missing or out of range is refused by name" with scenarios {
   cases = [
     ("--max-move 20 --leeway 5", "--beat"),
@@ -42,6 +60,8 @@ test "a limit that's missing or out of range is refused by name" with scenarios 
     ("--beat=-7 --max-move 20 --leeway 5", "--beat"),
     ("--beat 7 --max-move 1200.01 --leeway 5", "--max-move"),
     ("--beat 7 --max-move 20 --leeway=-1", "--leeway"),
+    ("--beat 7 --max-move 19.999 --leeway 5", "--max-move"),
+    ("--beat 7 --max-move 20 --leeway 4.999", "--leeway"),
     ("--beat 7 --max-move 20 --leeway 5 --tolerance 7", "--tolerance"),
     ("--beat 7 --max-move 20 --leeway 5 --tolerance=-1", "--tolerance"),
   ]

@@ -1,3 +1,5 @@
+import random
+
 const header = "instrument,key,low_hz,high_hz\n"
 const sample: Str = embed "../samples/gong-kebyar.csv"
 
@@ -55,4 +57,40 @@ test "a damaged file is read or refused, and never panics" (position: u16, new_b
   index = Int(position) % damaged.size
   if new_byte is some(byte) { damaged[index] = byte } else { damaged.truncate(index) }
   expect not complaint(damaged.utf8_lossy()).is_empty()
+}
+
+// The claims begin at the rows, so they wouldn't notice one that was lost or misnamed here.
+test "every row is read, in order, whatever the order of the columns" (
+  pairs: List<(Pair, Bool)>,
+  seed: u64,
+) {
+  var order: List<Int> = [0, 1, 2, 3, 4], rng = random.new(seed)
+  rng.shuffle(edit order)
+  titles: List<Text> = ["instrument", "key", "low_hz", "high_hz", "notes"]
+  var text = order.map(column => titles[column]).join(",") + "\n", expected = List<Row>()
+  for i, (pair, follows_gap) in pairs {
+    row = Row { instrument: "Gangsa {i % 3}", key: "Ding {i / 3}", pair }
+    (low, high) = (Hertz.units(pair.low), Hertz.units(pair.high))
+    cells: List<Text> = [row.instrument, row.key, "{low}", "{high}", ""]
+    if follows_gap { text += ",,,,\n\n" }
+    text += order.map(column => cells[column]).join(",") + "\n"
+    expected.push(row)
+  }
+
+  if pairs.is_empty() {
+    expect complaint(text) == "there are no pairs to tune"
+  } else {
+    expect parse(text) == expected
+  }
+}
+
+test "a row that's partly filled in is refused, and not skipped" {
+  var cells: List<Text> = ["", "", "", ""]
+  cells[each(0..4)] = "280"
+  expect complaint("{header}jublag,ding,280,287\n{cells.join(",")}").starts_with("line 3: ")
+}
+
+test "a column can't be given twice" {
+  expect complaint("instrument,key,low_hz,high_hz,LOW_HZ\na,b,300,306,200")
+    == "two columns have the same name, on line 1"
 }
