@@ -46,6 +46,15 @@ test "small changes to neighboring steps can't add up along the scale" {
   expect tune(readings, 50, 5).count(((low, high)) => high - low == 700) == 3
 }
 
+// With a leeway of 0, the ruler's rounding hides this plan. See the open questions in NOTES.md.
+test "the smallest leeway lets keys a fifth apart move by exactly the same ratio" {
+  pairs = [Pair { low: 30_000, high: 30_600 }, Pair { low: 45_000, high: 45_550 }]
+  beats = Beats { slowest: 700, fastest: 700 }
+  job = Job(pairs, Limits { beats, max_move: 20 * cent, leeway: cent / 100 })
+  expect best_targets(job).map(target => (target.low, target.high))
+    == [(29_900, 30_600), (44_850, 45_550)]
+}
+
 // The rest of this file is a model, which tries every plan. It's written from the rules, with
 // Stet's own logarithm, and calls nothing of the program's. Its keys are near 20 Hz, where a
 // centihertz is most of a cent, so that there are few plans.

@@ -8,6 +8,8 @@ import subprocess
 
 SLACK = 1e-5  # in cents, for the program's rounding to millionths
 
+seen = set()  # the reasons and marks that have been audited
+
 
 def cents(start, end):
     return 1200 * math.log2(end / start)
@@ -24,6 +26,59 @@ def rows_under(sheet, title):
     return []
 
 
+def grams(start, end):
+    weight = 1000 * 30_000 / start
+    return weight * abs(end - start) / start / (2 if end > start else 3)
+
+
+def interval_change(pairs, tuned):
+    """The most that any interval changes, among the low keys or among the high keys."""
+    sides = [[cents(old[side], new[side]) for old, new in zip(pairs, tuned)] for side in (0, 1)]
+    return max(max(shifts) - min(shifts) for shifts in sides)
+
+
+def is_in_reach(pair, slowest, fastest, max_move):
+    ratio = 2 ** (max_move / 1200)
+    low, high = pair
+    narrowest = math.ceil(high / ratio) - math.floor(low * ratio)
+    widest = math.floor(high * ratio) - math.ceil(low / ratio)
+    return narrowest <= fastest and widest >= slowest
+
+
+def audit_reasons(sheet, pairs, tuned, slowest, fastest, max_move, leeway):
+    for _, key, *_, reason in rows_under(sheet, "CAN'T BE FIXED"):
+        if is_in_reach(pairs[int(key)], slowest, fastest, max_move):
+            assert reason == "fixing it as well would bend the scale too far"
+        else:
+            assert reason == "its keys may not move far enough"
+        seen.add(reason)
+
+    for row in rows_under(sheet, "TO FILE"):
+        key, marks = int(row[1]), row[9:]
+        low, high = pairs[key]
+        assert marks == (["keeps the scale"] if slowest <= high - low <= fastest else [])
+        if marks:
+            spared = [*tuned[:key], pairs[key], *tuned[key + 1 :]]
+            assert interval_change(pairs, spared) > leeway - SLACK
+        seen.update(marks)
+
+    crossed = [int(row[1]) for row in rows_under(sheet, "MEASURE AGAIN")]
+    assert crossed == [key for key, (low, high) in enumerate(pairs) if low > high]
+
+
+def audit_summary(sheet, pairs, tuned, even_count):
+    count, bronze, change = (re.findall(r"[\d.]+", line) for line in sheet.splitlines()[-3:])
+    assert count == [str(even_count), str(len(pairs))]
+    total = sum(grams(old[side], new[side]) for old, new in zip(pairs, tuned) for side in (0, 1))
+    assert is_near_in_grams(bronze[0], total)
+    assert -SLACK < interval_change(pairs, tuned) - float(change[0]) < 0.01 + SLACK
+
+
+def is_near_in_grams(printed, exact):
+    # Grams have three decimals, and a key's rate is a whole number of nanograms, at least 2,500.
+    return abs(float(printed) - exact) <= 0.0005 + exact / 2500
+
+
 def audit(pairs, beat, tolerance, max_move, leeway):
     """`pairs` has each pair's low and high pitch in centihertz."""
     with open("in.csv", "w") as file:
@@ -38,12 +93,13 @@ def audit(pairs, beat, tolerance, max_move, leeway):
 
     tuned = [list(pair) for pair in pairs]
     filed = set()
-    for _, key, partner, action, start, end, shift, *_ in rows_under(run.stdout, "TO FILE"):
+    for _, key, partner, action, start, end, shift, bronze, *_ in rows_under(run.stdout, "TO FILE"):
         key, side = int(key), ["low", "high"].index(partner)
         start, end = centihertz(start), centihertz(end)
         assert start == pairs[key][side] == tuned[key][side] != end
         assert action == ("RAISE" if end > start else "LOWER")
         assert abs(float(shift) - cents(start, end)) < 0.01 + SLACK
+        assert is_near_in_grams(bronze, grams(start, end))
         tuned[key][side] = end
         filed.add(key)
 
@@ -59,6 +115,10 @@ def audit(pairs, beat, tolerance, max_move, leeway):
         is_even = abs(high - low - centihertz(beat)) <= centihertz(tolerance)
         assert is_even == (key not in unfixable)
     assert run.returncode == (1 if unfixable else 0)
+
+    slowest, fastest = (centihertz(beat) + sign * centihertz(tolerance) for sign in (-1, 1))
+    audit_reasons(run.stdout, pairs, tuned, slowest, fastest, max_move, leeway)
+    audit_summary(run.stdout, pairs, tuned, len(pairs) - len(unfixable))
     return len(unfixable)
 
 
@@ -82,3 +142,17 @@ assert audit(gamelan(1000, 700, 200), beat=7, tolerance=0.1, max_move=40, leeway
 extremes = [(2000, 2000), (2_000_000, 2_000_000), (2000, 2_000_000), (2_000_000, 2000)]
 assert audit(extremes, beat=7, tolerance=0, max_move=1200, leeway=1200) == 2
 assert audit(extremes, beat=20_000, tolerance=19_999.99, max_move=1200, leeway=1200) == 1
+
+# Good pairs among pairs that beat too slowly, so that some are filed to keep the scale.
+for _ in range(40):
+    mixed = gamelan(rng.choice([1, 4]), 700, 0) + gamelan(rng.choice([1, 8]), 500, 50)
+    rng.shuffle(mixed)
+    audit(
+        mixed,
+        beat=7,
+        tolerance=rng.choice([0, 0.03]),
+        max_move=rng.choice([7.77, 25.01]),
+        leeway=rng.choice([1.23, 4.56]),
+    )
+
+assert len(seen) == 3, f"both reasons and the mark should have come up, but only saw {seen}"
