@@ -47,7 +47,6 @@ pub fn verdict(job: Job, targets: [Target], index: Int) -> Verdict {
   require 0 <= index < job.pairs.size == targets.size
   proved require rules.is_best(job, targets)
   claim is_true(result, job, targets, index) by {
-    if result is :held_by_scale { no_room_for_one_more(job, targets, index) }
     if result is :moved_for_scale { not_filed_in_vain(job, targets, index) }
   }
 

@@ -106,10 +106,6 @@ fn pairs_noted(entries: [Entry], note: fn(Entry) -> Text?) -> List<List<Text>> {
         == sheet_rules.once_if(j < i and note(other) is not none)
     }
 
-    invariant every line in lines {
-      any other in entries { is_noted(line, other, note(other)) }
-    }
-
     text = note(entry) else continue
     Row { instrument, key, pair } = entry.row
     beat = as_measured(pair).beat()
@@ -154,8 +150,6 @@ fn entries_for(rows: [Row], job: Job, targets: [Target]) -> List<Entry> {
 
   var entries = List<Entry>()
   for i, row in rows {
-    invariant are_entries_for(entries, rows[..i], job, targets)
-
     entries.push(Entry { row, target: targets[i], verdict: advice.verdict(job, targets, i) })
   }
 

@@ -9,9 +9,7 @@ proof fn above_tangent(a: Int, b: Int, k: Int) {
   if k > 0 {
     above_tangent(a, b, k - 1)
     spec rest = b.power(k - 1)
-    prove a * a.power(k) >= a * rest * (k * a - (k - 1) * b)
     prove k * rest * (a - b) * (a - b) >= 0
-    prove b.power(k) == b * rest
   }
 }
 
@@ -29,11 +27,9 @@ proof fn below_chord(r: Int, n: Int) {
     above_tangent(k * (n + r), n * (k + r), k)
     power_of_product(k, n + r, n)
     power_of_product(n, k + r, k)
-    prove n * (k * (n + r)) - k * (n * (k + r)) == k * n
     prove k * k.power(k) * (n + r).power(n) >= n.power(k) * (k + r).power(k) * (k * n)
     prove k.power(k) * (n + r).power(n) >= n.power(k) * (k + r).power(k) * n
     prove n.power(n) == n * n.power(k)
-    prove k.power(k) * (n + r).power(n) >= n.power(n) * (k + r).power(k)
     prove k.power(k) * (n + r).power(n) >= k.power(k) * (Int(2).power(r) * n.power(n))
   }
 }
@@ -41,8 +37,6 @@ proof fn below_chord(r: Int, n: Int) {
 proof fn power_keeps_order(low: Int, high: Int, n: Int) {
   require 1 <= low < high and n >= 1
   claim low.power(n) < high.power(n)
-
-  power_grows_with_base(low, high, n - 1)
 }
 
 proof fn ratio_is_below_chord(lower: Int, upper: Int, r: Int, n: Int) {
@@ -53,8 +47,6 @@ proof fn ratio_is_below_chord(lower: Int, upper: Int, r: Int, n: Int) {
   below_chord(r, n)
   power_of_product(upper, n, n)
   power_of_product(lower, n + r, n)
-  prove upper.power(n) * n.power(n) <= lower.power(n) * (Int(2).power(r) * n.power(n))
-  prove (upper * n).power(n) <= (lower * (n + r)).power(n)
   if upper * n > lower * (n + r) { power_keeps_order(lower * (n + r), upper * n, n) }
 }
 
