@@ -92,6 +92,7 @@ fn main() -> u8 {
   // Nothing is printed but the help, or one sheet for the options that were typed.
   claim never uses Stdout except [cli.read, cli.report, io.write_stdout]
   claim io.write_stdout.calls.size <= 1
+  claim never uses io.write_stdout except [advise]
   claim before advise(given) {
     any cli.read<Options>(_, _, _, _, _) returned typed { given == typed }
   }
