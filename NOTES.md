@@ -1,6 +1,11 @@
 # Notes
 
 ## Open questions about the spec
+- **Should a leeway of 0 forgive rounding?** Cents are rounded to millionths, so two keys that move
+  by exactly the same ratio can seem to differ by one. With `--beat 7 --max-move 20 --leeway 0`, the
+  pairs 300/306 and 450/455.5 are left alone for the scale's sake, though lowering both low keys by
+  1/300 would keep their fifth exact. So rules 5 and 8 only hold up to that rounding. Forgiving a
+  millionth of a cent would loosen rule 2, so it errs toward not filing. `--leeway 0.01` tunes them.
 - **Which intervals make up the scale?** Taken strictly, since filing can't be undone: the interval
   between *any* two low partners in the file, and between any two high partners, as they were
   measured. That includes octaves, and keys of different instruments, so small changes can't add up
@@ -32,7 +37,8 @@
 - Every pair counts the same. If pairs can't all be fixed together, the plan with the most even pairs
   wins, and then the one with the least filing.
 - The gamelan's overall pitch isn't held, beyond the limit on each key.
-- An instrument's keys need different names, such as "1 dong" and "6 dong". Case is ignored.
+- An instrument's keys need different names, such as "1 dong" and "6 dong". Case is ignored, and
+  so is any difference that the sheet doesn't print, such as an invisible direction mark.
 - Columns may come in any order. Other columns and empty rows are ignored, and a file with no pairs
   is an error.
 - The sheet keeps the file's order within each section, and rounds cents toward zero.

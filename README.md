@@ -46,20 +46,47 @@ A gamelan of 100 pairs takes well under a second, and 1,000 pairs about a second
 exact, so a leeway of 0 together with a tolerance and moves of an octave can take minutes or more.
 
 ## How sure it is
-**Proved** of the targets that the search returns, for any readings and limits. Targets are in steps
-of 0.01 Hz, and cents are read from a table of pitches that's made for each run.
+Targets are in steps of 0.01 Hz, and cents are read from a table of pitches that's made for each run.
+The proofs begin at the rows and options as they were read, and end at the cells of the sheet's
+tables. They hold for any readings and limits.
+
+**Proved of the plan** (src/rules.stet):
 - No key moves further than `--max-move`, and no interval changes by more than `--leeway`.
 - Each pair either ends up beating at the wanted rate, with the low partner below, or isn't touched.
 - No other choice of pitches from the table that keeps those rules makes more pairs even, or as many
-  with less estimated filing.
+  with less estimated filing. The estimate is the formula above, in whole nanograms for each 0.01 Hz.
+- The table has every pitch that's within `--max-move` of a key, by the exact definition of a cent.
 - Nothing is filed unless more pairs end up even than were before.
-- A pair is only judged out of reach if no safe moves within the table would fix it.
+- The search can't go on forever, though it can be slow.
+
+**Proved of the sheet** (src/sheet_rules.stet, src/main.stet):
+- It's made from that plan, for the rows that were read from your file and the limits that you gave.
+  No two rows have the same name, and each row's pitches are the numbers in its own two columns.
+- TO FILE has one line for each key that moves, and no others. Each has the right name, partner,
+  RAISE or LOWER, pitches, cents and beats.
+- Every other pair is listed once, as already even or as one that can't be fixed, whichever is true.
+- "Its keys may not move far enough" is said only if no safe moves would fix the pair.
+- "Fixing it as well would bend the scale too far" is said only if safe moves would fix it, but not
+  without breaking the leeway or giving up a pair that the plan makes even.
+- "Keeps the scale" marks just the filed pairs that were already even. To leave such a pair alone,
+  and follow the rest of the sheet, would break the leeway.
+- MEASURE AGAIN lists just the pairs whose low partner measures above the high one.
+- After a sheet, the exit code is 0 if every pair will be even, and 1 if not.
 
 **Checked on every run:** each figure in the table comes from glibc's `log2`, is rounded to a
-millionth of a cent, and has to give back its ratio through `exp2`. If one doesn't, there's no sheet.
-The C code runs in a sandbox, and does nothing else.
+millionth of a cent, and has to give back its own pitch through `exp2`, to 3 parts in 10^10. It's
+proved that no sheet is printed unless every figure passed. `exp2` itself is trusted. The C code runs
+in a sandbox, and does nothing else.
 
-**Only tested:** reading the file and the options, that the table has every pitch within reach, the
-estimate's formula, printing the sheet, and that the search ends without a panic. The tests compare
-the search with trying every plan on small gamelans, and follow printed sheets to the letter to check
-the gamelan that results.
+**The rounding** means that the limits are kept to about two millionths of a cent, and that a plan
+which comes that close to a limit can be missed. You might notice it with `--leeway 0`, which can
+refuse to move two keys by exactly the same ratio. `--leeway 0.01` allows that.
+
+**Only tested:**
+- Splitting the file into rows and names with none lost, and reading the options' text.
+- Laying out the cells under their titles, the sheet's heading and totals, and the grams it prints.
+- That a good file gets a sheet, and not an error or a panic.
+
+The tests compare the search with trying every plan on small gamelans, and the table with another
+logarithm. They also follow printed sheets to the letter, and check the gamelan that results and the
+reasons that were given.
