@@ -61,7 +61,7 @@ tables. They hold for any readings and limits.
 
 **Proved of the sheet** (src/sheet_rules.stet, src/main.stet):
 - It's made from that plan, for the rows that were read from your file and the limits that you gave.
-  No two rows have the same name, and each row's pitches are the numbers in its own two columns.
+  No two rows have the same name.
 - TO FILE has one line for each key that moves, and no others. Each has the right name, partner,
   RAISE or LOWER, pitches, cents and beats.
 - Every other pair is listed once, as already even or as one that can't be fixed, whichever is true.
@@ -83,7 +83,7 @@ which comes that close to a limit can be missed. You might notice it with `--lee
 refuse to move two keys by exactly the same ratio. `--leeway 0.01` allows that.
 
 **Only tested:**
-- Splitting the file into rows and names with none lost, and reading the options' text.
+- Reading the options' text, and turning the file into rows with none lost or changed.
 - Laying out the cells under their titles, the sheet's heading and totals, and the grams it prints.
 - That a good file gets a sheet, and not an error or a panic.
 
