@@ -44,6 +44,17 @@ test "a key can't be listed twice by way of an invisible direction mark" {
     .ends_with("is already on line 2")
 }
 
+test "a key can't be listed twice with a zero-width space, or another kind of space" {
+  key = each("1 ding\u{200b}", "\u{feff}1 ding", "1\u{a0}ding", "1  ding")
+  expect complaint("{header}jublag,1 ding,280,286\njublag,{key},280,286")
+    .ends_with("is already on line 2")
+}
+
+test "a name that prints as nothing is blank" {
+  expect complaint("{header}\u{200e},ding,280,286") == "line 2: instrument is blank"
+  expect complaint("{header}jublag,\u{200b},280,286") == "line 2: key is blank"
+}
+
 test "blank names, missing columns and empty files are refused" {
   expect complaint("{header} ,ding,280,287") == "line 2: instrument is blank"
   expect complaint("{header}jublag,,280,287") == "line 2: key is blank"
