@@ -55,6 +55,49 @@ test "a name that prints as nothing is blank" {
   expect complaint("{header}jublag,\u{200b},280,286") == "line 2: key is blank"
 }
 
+// The characters with a Unicode property, apart from those that a sheet refuses to print.
+fn printed_chars(property: Str) -> List<Char> {
+  ranges = unicode.property_ranges(property) else panic("that's a property")
+  var chars = List<Char>()
+  for range in ranges.chunks(2) {
+    for code in range[0]..=range[1] {
+      if Char.of(u32(code)) is some(c) and not c.is_unsafe_to_print() { chars.push(c) }
+    }
+  }
+
+  chars
+}
+
+test "a name is what can be seen of it, wherever it's used" {
+  unseen = printed_chars("Default_Ignorable_Code_Point")
+  spaces = printed_chars("White_Space")
+  var spellings = List<(Text, Text)>()
+  for c in unseen {
+    spellings.extend([("1 ding", "{c} 1 {c} di{c}ng{c}"), ("é", "e{c}\u{301}")])
+  }
+
+  for c in spaces {
+    spellings.extend([("1 ding", "{c}1{c}ding{c}"), ("1 ding", "1{c}{c}ding")])
+  }
+
+  for (name, spelling) in spellings {
+    expect complaint("{header}{name},a,280,286\n{spelling},a,281,288").ends_with("on line 2")
+    expect complaint("{header}a,{spelling},280,286\na,{name},281,288").ends_with("on line 2")
+  }
+
+  for c in unseen + spaces {
+    expect complaint("{header}{c} {c},a,280,286") == "line 2: instrument is blank"
+    expect complaint("{header}a,{c},280,286") == "line 2: key is blank"
+    expect complaint("instrument,key,low_hz,high_hz,low_hz{c}\na,b,300,306,200")
+      == "two columns have the same name, on line 1"
+  }
+}
+
+test "names that can be told apart are different keys" {
+  keys = ["1", "1\u{307}", "1\u{323}", "11", "1 1", "deng", "dèng", "ᬤᬶᬂ", "ᬤᬸᬂ"]
+  expect parse(header + keys.map(key => "jublag,{key},280,286\n").join("")).size == keys.size
+}
+
 test "blank names, missing columns and empty files are refused" {
   expect complaint("{header} ,ding,280,287") == "line 2: instrument is blank"
   expect complaint("{header}jublag,,280,287") == "line 2: key is blank"
