@@ -38,7 +38,8 @@
   wins, and then the one with the least filing.
 - The gamelan's overall pitch isn't held, beyond the limit on each key.
 - An instrument's keys need different names, such as "1 dong" and "6 dong". Case is ignored, and
-  so is any difference that the sheet doesn't print, such as an invisible direction mark.
+  so are invisible characters and the kind and number of spaces between words. Letters of different
+  alphabets that look alike, such as a Latin and a Cyrillic o, still make different names.
 - Columns may come in any order. Other columns and empty rows are ignored, and a file with no pairs
   is an error.
 - The sheet keeps the file's order within each section, and rounds cents toward zero.

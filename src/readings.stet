@@ -25,9 +25,19 @@ Cells is csv.Csv
 
 pub type Hertz = Decimal(2)
 
+// Names are compared by the words that a table shows, since that's all that the tuner has to go by.
+fn name_key(name: Str) -> Text {
+  var seen = ""
+  for c in unicode.format_table([[unicode.trim(name)]], []).chars {
+    if not unicode.is_default_ignorable(c) { seen.push_char(c) }
+  }
+
+  unicode.name_key(unicode.words(seen).join(" "))
+}
+
 fn parse_name(cell: Str, column: Str, line: Int) -> Text {
   name = unicode.trim(cell)
-  if name.is_empty() {
+  if name_key(name).is_empty() {
     fail BadReadings { message: "line {line}: {column} is blank" }
   }
 
@@ -61,16 +71,13 @@ fn parse_row(cells: Cells, line: Int) -> Row {
   }
 }
 
-// Names are compared as a table prints them, since that's all that the tuner has to go by.
-fn name_key(name: Text) -> Text { unicode.name_key(unicode.format_table([[name]], [])) }
-
 fn Row.name(self) -> (Text, Text) { (name_key(@instrument), name_key(@key)) }
 
 fn parse_rows(text: Str) -> List<Row> {
   claim if succeeds { has_distinct_names(result) }
 
   var reader = csv.named_reader(text, ',')
-  reader.rename_columns(name => unicode.name_key(name))
+  reader.rename_columns(name_key)
 
   var rows = List<Row>(), lines = Map<(Text, Text), Int>()
   while reader.next() {
