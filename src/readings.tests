@@ -144,6 +144,17 @@ test "a row that's partly filled in is refused, and not skipped" {
   expect complaint("{header}jublag,ding,280,287\n{cells.join(",")}").starts_with("line 3: ")
 }
 
+// To CSV, all that's between the two marks is one quoted cell.
+test "ditto marks can't hide a row" {
+  text = """
+    instrument,key,low_hz,high_hz,notes
+    jublag,ding,280,286,worn
+    jublag,dong,300,306,"
+    jublag,deng,330,337,"
+    """
+  expect complaint(text) == "line 3: a quote mark hides the next row inside a cell"
+}
+
 test "a column can't be given twice" {
   expect complaint("instrument,key,low_hz,high_hz,LOW_HZ\na,b,300,306,200")
     == "two columns have the same name, on line 1"
