@@ -155,6 +155,35 @@ test "ditto marks can't hide a row" {
   expect complaint(text) == "line 3: a quote mark hides the next row inside a cell"
 }
 
+test "wherever two stray quote marks are typed, every row is read or the file is refused" {
+  var lines: List<List<Text>> = [["instrument", "key", "low_hz", "high_hz", "notes"]]
+  for key in 1..=3 { lines.push(["jublag", "{key}", "280", " 286.5", ""]) }
+  notes_column = each(0..5)
+  for edit cells in lines { cells.swap(notes_column, 4) }
+
+  line_end = each("\n", "\r\n")
+  for opening in 0..20 {
+    for closing in opening..20 {
+      var typed = copy lines
+      typed[opening / 5][opening % 5].insert(0, `"`)
+      typed[closing / 5][closing % 5].add(`"`)
+      rows = parse(typed.map(cells => cells.join(",")).join(line_end)) catch _ { continue }
+      expect rows.size == 3
+    }
+  }
+}
+
+test "a quoted note may have commas, pitches and several lines" {
+  note = each(
+    "worn, cracked, filed in 2019,\nask Wayan, Made or Ketut",
+    "it was\n281, 287",
+    "281, 287, 282, 288, 283",
+  )
+
+  text = "instrument,key,low_hz,high_hz,notes\na,1,280,286,\"{note}\"\na,2,300,307,"
+  expect parse(text).size == 2
+}
+
 test "a column can't be given twice" {
   expect complaint("instrument,key,low_hz,high_hz,LOW_HZ\na,b,300,306,200")
     == "two columns have the same name, on line 1"
