@@ -42,4 +42,6 @@
   alphabets that look alike, such as a Latin and a Cyrillic o, still make different names.
 - Columns may come in any order. Other columns and empty rows are ignored, and a file with no pairs
   is an error.
+- A quoted cell may have several lines, unless it also has two pitches and as many commas as a row.
+  That's taken for a row that stray quote marks have hidden, and the file is refused.
 - The sheet keeps the file's order within each section, and rounds cents toward zero.

@@ -25,6 +25,8 @@ Cells is csv.Csv
 
 pub type Hertz = Decimal(2)
 
+const separators = ascii_set(",\n")
+
 // Names are compared by the words that a table shows, since that's all that the tuner has to go by.
 fn name_key(name: Str) -> Text {
   var seen = ""
@@ -44,13 +46,23 @@ fn parse_name(cell: Str, column: Str, line: Int) -> Text {
   name
 }
 
-fn parse_reading(cell: Str, column: Str, line: Int) -> Reading {
-  if Hertz.read(cell.trim()) is some(hertz) and Reading.of(hertz.units) is some(reading) {
-    return reading
-  }
+fn to_reading(cell: Str) -> Reading? { Reading.of((try Hertz.read(cell.trim())).units) }
 
-  fail BadReadings {
+fn parse_reading(cell: Str, column: Str, line: Int) -> Reading {
+  to_reading(cell) else fail BadReadings {
     message: "line {line}: {column} must be from 20 to 20000, with at most two decimals",
+  }
+}
+
+// Two stray quote marks, such as dittos, make one cell of all that's between them. If they're on
+// different rows, that cell has a line break, and a row's commas and readings.
+fn refuse_hidden_row(cells: [Text], line: Int) {
+  for cell in cells {
+    if cell.has('\n')
+        and cell.count(",") >= cells.size - 1
+        and cell.split_in(separators).count(part => to_reading(part) is not none) >= 2 {
+      fail BadReadings { message: "line {line}: a quote mark hides the next row inside a cell" }
+    }
   }
 }
 
@@ -77,6 +89,7 @@ fn parse_rows(text: Str) -> List<Row> {
   claim if succeeds { has_distinct_names(result) }
 
   var reader = csv.named_reader(text, ',')
+  refuse_hidden_row(reader.names, reader.line)
   reader.rename_columns(name_key)
 
   var rows = List<Row>(), lines = Map<(Text, Text), Int>()
@@ -87,6 +100,7 @@ fn parse_rows(text: Str) -> List<Row> {
     // Spreadsheets write an empty row as a line of commas.
     if reader.row.all(cell => cell.is_blank()) { continue }
     line = reader.line
+    refuse_hidden_row(reader.row, line)
     row = parse_row(reader.decode<Cells>(), line)
 
     // A key that's listed twice would be filed twice.
