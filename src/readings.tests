@@ -138,6 +138,11 @@ test "every row is read, in order, whatever the order of the columns" (
   }
 }
 
+test "an empty row above the header is ignored, and so is a line of spaces" {
+  expect complaint(",,,\n{header}jublag,ding,280,287") == "accepted"
+  expect complaint("{header}jublag,ding,280,287\n \n") == "accepted"
+}
+
 test "a row that's partly filled in is refused, and not skipped" {
   var cells: List<Text> = ["", "", "", ""]
   cells[each(0..4)] = "280"
