@@ -143,6 +143,15 @@ test "an empty row above the header is ignored, and so is a line of spaces" {
   expect complaint("{header}jublag,ding,280,287\n \n") == "accepted"
 }
 
+test "an empty row changes nothing but the line numbers, wherever it is" {
+  var lines: List<Text> = [header.trim(), "a,1,280,287", "a,2,300,307"]
+  expected = parse(lines.join("\n"))
+  lines.insert(each(0..=3), each("", " ", "\t", ",", ",,,", " , ,, ", ",,,,,,"))
+  text = each("", "\u{feff}") + lines.join(each("\n", "\r\n"))
+  expect parse(text) == expected
+  expect complaint("{text}\na,,330,337") == "line 5: key is blank"
+}
+
 test "a row that's partly filled in is refused, and not skipped" {
   var cells: List<Text> = ["", "", "", ""]
   cells[each(0..4)] = "280"
