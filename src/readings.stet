@@ -85,10 +85,17 @@ fn parse_row(cells: Cells, line: Int) -> Row {
 
 fn Row.name(self) -> (Text, Text) { (name_key(@instrument), name_key(@key)) }
 
+// Spreadsheets write an empty row as a line of commas, but the reader only skips an empty line.
+fn clear_empty_rows(text: Str) -> Text {
+  lines = text.trim_prefix("\u{feff}").lines()
+  lines.map(line => if line.split(',').all(cell => cell.is_blank()) { "" } else { line }).join("\n")
+}
+
 fn parse_rows(text: Str) -> List<Row> {
   claim if succeeds { has_distinct_names(result) }
 
-  var reader = csv.named_reader(text, ',')
+  cleared = clear_empty_rows(text)
+  var reader = csv.named_reader(cleared, ',')
   refuse_hidden_row(reader.names, reader.line)
   reader.rename_columns(name_key)
 
@@ -97,7 +104,7 @@ fn parse_rows(text: Str) -> List<Row> {
     invariant has_distinct_names(rows)
     invariant every row in rows { lines.has(row.name()) }
 
-    // Spreadsheets write an empty row as a line of commas.
+    // Some spreadsheets quote every cell, even in an empty row.
     if reader.row.all(cell => cell.is_blank()) { continue }
     line = reader.line
     refuse_hidden_row(reader.row, line)

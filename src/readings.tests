@@ -152,6 +152,10 @@ test "an empty row changes nothing but the line numbers, wherever it is" {
   expect complaint("{text}\na,,330,337") == "line 5: key is blank"
 }
 
+test "a row of quoted empty cells is ignored" {
+  expect parse(header + `"","","",""` + "\njublag,ding,280,287").size == 1
+}
+
 test "a row that's partly filled in is refused, and not skipped" {
   var cells: List<Text> = ["", "", "", ""]
   cells[each(0..4)] = "280"
