@@ -46,13 +46,20 @@ test "small changes to neighboring steps can't add up along the scale" {
   expect tune(readings, 50, 5).count(((low, high)) => high - low == 700) == 3
 }
 
-// With a leeway of 0, the ruler's rounding hides this plan. See the open questions in NOTES.md.
-test "the smallest leeway lets keys a fifth apart move by exactly the same ratio" {
+test "the smallest leeways let keys a fifth apart move by exactly the same ratio" {
   pairs = [Pair { low: 30_000, high: 30_600 }, Pair { low: 45_000, high: 45_550 }]
   beats = Beats { slowest: 700, fastest: 700 }
-  job = Job(pairs, Limits { beats, max_move: 20 * cent, leeway: cent / 100 })
+  job = Job(pairs, Limits { beats, max_move: 20 * cent, leeway: each(0, cent / 100) })
   expect best_targets(job).map(target => (target.low, target.high))
     == [(29_900, 30_600), (44_850, 45_550)]
+}
+
+test "with no leeway, keys a fifth apart aren't filed further than they need to be" {
+  pairs = [Pair { low: 25_000, high: 25_660 }, Pair { low: 37_500, high: 38_150 }]
+  beats = Beats { slowest: 680, fastest: 720 }
+  job = Job(pairs, Limits { beats, max_move: 20 * cent, leeway: 0 })
+  expect best_targets(job).map(target => (target.low, target.high))
+    == [(24_980, 25_660), (37_470, 38_150)]
 }
 
 // The rest of this file is a model, which tries every plan. It's written from the rules, with
