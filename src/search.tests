@@ -148,3 +148,40 @@ test "the search agrees with trying every plan" (
   (uneven, grams) = model.score(targets)
   expect uneven == best.0 and (grams - best.1).abs() < 1.0e-6
 }
+
+type Fundamental = Int where 5000 <= it <= 20_000
+type Harmonic = Int where 2 <= it <= 9
+type Step = Int where -20 <= it <= 20
+
+// The claims measure by the ruler, so they can't tell if its rounding hides a plan. This makes up a
+// plan that keeps the scale exactly: one instrument's keys are harmonics of a pitch that moves.
+test "with no leeway, the search does as well as any plan that's exact" (
+  fundamental: Fundamental,
+  harmonics: [Harmonic; 3],
+  step: Step,
+  moves_low_keys: Bool,
+  has_tolerance: Bool,
+) {
+  var pairs = List<Pair>(), exact = List<Target>()
+  for harmonic in harmonics {
+    (from, to) = (harmonic * fundamental, harmonic * (fundamental + step))
+    if moves_low_keys {
+      pairs.push(Pair { low: from, high: to + 700 })
+      exact.push(Target { low: to, high: to + 700 })
+    } else {
+      pairs.push(Pair { low: to - 700, high: from })
+      exact.push(Target { low: to - 700, high: to })
+    }
+  }
+
+  (slowest, fastest) = (700, if has_tolerance { 740 } else { 700 })
+  limits = Limits { beats: Beats { slowest, fastest }, max_move: 10 * cent, leeway: 0 }
+  targets = best_targets(Job(pairs, limits))
+
+  // README.md allows about four millionths of a cent for rounding.
+  model = Model { pairs, slowest, fastest, max_move: 10.0, leeway: 4.1e-6 }
+  for done in 1..=pairs.size { expect model.allows_last(targets[..done]) }
+
+  (uneven, grams) = model.score(targets)
+  expect uneven == 0 and grams < model.score(exact).1 + 1.0e-6
+}
