@@ -1,11 +1,9 @@
 # Notes
 
 ## Open questions about the spec
-- **Should a leeway of 0 forgive rounding?** Cents are rounded to millionths, so two keys that move
-  by exactly the same ratio can seem to differ by one. With `--beat 7 --max-move 20 --leeway 0`, the
-  pairs 300/306 and 450/455.5 are left alone for the scale's sake, though lowering both low keys by
-  1/300 would keep their fifth exact. So rules 5 and 8 only hold up to that rounding. Forgiving a
-  millionth of a cent would loosen rule 2, so it errs toward not filing. `--leeway 0.01` tunes them.
+- **Is a change of a few millionths of a cent within a leeway of 0?** Taken as yes. Cents are
+  rounded to millionths, so that much can't be told from no change. To refuse it would also refuse
+  some plans that keep the scale exactly, and leave pairs uneven or file more than they need.
 - **Which intervals make up the scale?** Taken strictly, since filing can't be undone: the interval
   between *any* two low partners in the file, and between any two high partners, as they were
   measured. That includes octaves, and keys of different instruments, so small changes can't add up

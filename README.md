@@ -79,12 +79,13 @@ proved that no sheet is printed unless every figure passed. `exp2` itself is tru
 in a sandbox, and does nothing else.
 
 **The rounding** means that the limits are kept to about two millionths of a cent, and that a plan
-which comes that close to a limit can be missed. You might notice it with `--leeway 0`, which can
-refuse to move two keys by exactly the same ratio. `--leeway 0.01` allows that.
+which comes that close to a limit can be missed. So that keys may always move by exactly the same
+ratio, `--leeway 0` counts as two millionths of a cent, and is kept to about four.
 
 **Only tested:**
 - Reading the options' text, and turning the file into rows with none lost or changed.
 - Laying out the cells under their titles, the sheet's heading and totals, and the grams it prints.
+- That `--leeway 0` finds the plans that keep the scale exactly.
 - That a good file gets a sheet, and not an error or a panic.
 
 The tests compare the search with trying every plan on small gamelans, and the table with another

@@ -9,6 +9,13 @@ pub data Limits {
   leeway: Allowance,    // how much any interval may change
 }
 
+// An interval's change is worked out from four of the ruler's figures, each rounded by up to half a
+// microcent. So one that doesn't change at all can seem to, by this much.
+const rounding = 2
+
+// The leeway as the ruler measures it.
+pub fn Limits.widest_change(self) -> Allowance { max(@leeway, rounding) }
+
 pub type Job {
   pub readonly pairs: List<Pair>,
   pub readonly limits: Limits,

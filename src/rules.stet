@@ -23,10 +23,12 @@ pub spec fn moves_safely(job: Job, targets: [Target]) -> Bool {
   }
 }
 
+// A change of two microcents is too small to tell from none, so even a leeway of 0 allows it.
 pub spec fn keeps_interval(job: Job, a: Pair, b: Pair, new_a: Target, new_b: Target) -> Bool {
   low_change = interval(job, new_a.low, new_b.low) - interval(job, a.low, b.low)
   high_change = interval(job, new_a.high, new_b.high) - interval(job, a.high, b.high)
-  low_change.abs() <= job.limits.leeway and high_change.abs() <= job.limits.leeway
+  leeway = max(job.limits.leeway, 2)
+  low_change.abs() <= leeway and high_change.abs() <= leeway
 }
 
 // Rule 2.

@@ -115,7 +115,7 @@ fn spread(shifts: [Microcents]) -> Microcents {
 // Returns the most that any interval changes among the low keys, and among the high keys.
 pub fn interval_changes(job: Job, targets: [Target]) -> (Microcents, Microcents) {
   require targets.size == job.pairs.size
-  claim if max(result.0, result.1) <= job.limits.leeway { rules.keeps_scale(job, targets) }
+  claim if max(result.0, result.1) <= job.limits.widest_change() { rules.keeps_scale(job, targets) }
   claim every bands: Bands {
     if all_fit(job, bands, targets) and not targets.is_empty() {
       result.0 <= bands.low.most - bands.low.least
@@ -158,7 +158,7 @@ fn split(job: Job, bands: Bands, targets: [Target]) -> (Bands, Bands)? {
     room(flat) < room(bands) and room(sharp) < room(bands)
   }
 
-  leeway = job.limits.leeway
+  leeway = job.limits.widest_change()
   (low_change, high_change) = interval_changes(job, targets)
   if low_change <= leeway and high_change <= leeway { return none }
 
