@@ -7,6 +7,7 @@ import re
 import subprocess
 
 SLACK = 1e-5  # in cents, for the program's rounding to millionths
+PATIENCE = 20  # in seconds, for runs that take about one at most
 
 seen = set()  # the reasons and marks that have been audited
 
@@ -87,7 +88,10 @@ def audit(pairs, beat, tolerance, max_move, leeway):
             file.write(f"pemade,{key},{low / 100:.2f},{high / 100:.2f}\n")
     options = f"--beat {beat} --tolerance {tolerance} --max-move {max_move} --leeway {leeway}"
     run = subprocess.run(
-        [os.environ["PROGRAM"], "in.csv", *options.split()], capture_output=True, text=True
+        [os.environ["PROGRAM"], "in.csv", *options.split()],
+        capture_output=True,
+        text=True,
+        timeout=PATIENCE,
     )
     assert run.stderr == "", run.stderr
 
@@ -154,5 +158,9 @@ for _ in range(40):
         max_move=rng.choice([7.77, 25.01]),
         leeway=rng.choice([1.23, 4.56]),
     )
+
+# A leeway that's about one step of 0.01 Hz, with a wide tolerance.
+close_fit = [(low, low + 400) for low in random.Random(1).sample(range(100_000, 200_000), 100)]
+audit(close_fit, beat=7, tolerance=2, max_move=50, leeway=0.01)
 
 assert len(seen) == 3, f"both reasons and the mark should have come up, but only saw {seen}"
