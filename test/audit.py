@@ -126,8 +126,8 @@ def audit(pairs, beat, tolerance, max_move, leeway):
     return len(unfixable)
 
 
-def gamelan(size, beat, drift):
-    lows = [round(13_000 * 2 ** rng.uniform(0, 4.2)) for _ in range(size)]
+def gamelan(size, beat, drift, lowest=13_000, octaves=4.2):
+    lows = [round(lowest * 2 ** rng.uniform(0, octaves)) for _ in range(size)]
     return [(low, low + beat + rng.randint(-drift, drift)) for low in lows]
 
 
@@ -162,5 +162,16 @@ for _ in range(40):
 # A leeway that's about one step of 0.01 Hz, with a wide tolerance.
 close_fit = [(low, low + 400) for low in random.Random(1).sample(range(100_000, 200_000), 100)]
 audit(close_fit, beat=7, tolerance=2, max_move=50, leeway=0.01)
+
+# The search works hardest when it has far to look, and few of the plans there keep the scale.
+for _ in range(150):
+    compass = rng.choice([(13_000, 0.1), (13_000, 1), (100_000, 1), (13_000, 4.2)])
+    audit(
+        gamelan(rng.choice([2, 10, 100]), rng.choice([400, 1000]), rng.choice([30, 100]), *compass),
+        beat=7,
+        tolerance=rng.choice([0, 0.5, 2]),
+        max_move=rng.choice([50, 100, 1200]),
+        leeway=rng.choice([0, 0.01, 0.1]),
+    )
 
 assert len(seen) == 3, f"both reasons and the mark should have come up, but only saw {seen}"
