@@ -43,7 +43,7 @@ taken to weigh 1 kg at 300 Hz, and half as much for each octave up. Raising it b
 its weight off the ends, and lowering it by 1% takes 1/3% from under the middle.
 
 A gamelan of 100 pairs takes well under a second, and 1,000 pairs about a second. The search is
-exact, so a leeway of 0 together with a tolerance and moves of an octave can take minutes or more.
+exact, so a leeway under a tenth of a cent, with a tolerance and moves of an octave, can take longer.
 
 ## How sure it is
 Targets are in steps of 0.01 Hz, and cents are read from a table of pitches that's made for each run.

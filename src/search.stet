@@ -12,6 +12,7 @@ import ./beating { Target, as_measured, cheapest, filing_for }
 import ./cents { Microcents }
 import ./job { Job }
 import ./readings { Pair }
+import ./ruler { Reading }
 import ./rules
 
 part proofs/search
@@ -20,6 +21,8 @@ part proofs/search
 data Band { least: Microcents, most: Microcents }
 
 data Bands { low: Band, high: Band }
+
+type Side = low | high
 
 data Score { uneven: Int, filing: i128 }
 
@@ -33,6 +36,10 @@ fn Band.width(self) -> Microcents { @most - @least }
 fn Band.halves(self, leeway: Microcents) -> (Band, Band) {
   middle = @least + (@width() - leeway) / 2
   (Band { least: @least, most: middle + leeway }, Band { least: middle + 1, most: @most })
+}
+
+fn Side.key(self, pair: Pair) -> Reading {
+  if self is :low { pair.low } else { pair.high }
 }
 
 fn Score.is_better_than(self, other: Score) -> Bool {
@@ -138,6 +145,54 @@ pub fn interval_changes(job: Job, targets: [Target]) -> (Microcents, Microcents)
   (spread(lows), spread(highs))
 }
 
+// Cuts off the ends of a band, where no shift that `key` can make in it is within the leeway.
+fn trimmed_for_key(job: Job, band: Band, key: Reading) -> Band {
+  require job.ruler.has(key)
+  claim band.least <= result.least and result.most <= band.most
+  claim every pitch: Int {
+    spec shift = rules.interval(job, key, pitch)
+    if job.ruler.has(pitch) and band.least <= shift <= band.most {
+      result.least <= max(band.least, shift - job.limits.widest_change())
+        and result.most >= min(band.most, shift + job.limits.widest_change())
+    }
+  }
+
+  // Even an octave down, the key's steps are under 3 / key octaves, so such a leeway spans them.
+  leeway = job.limits.widest_change()
+  if leeway * key >= 3 * cents.octave { return band }
+
+  pitches = job.ruler.reached(key, band.least, band.most)
+  if pitches.end <= pitches.start { return band }
+  Band {
+    least: max(band.least, job.ruler.shift(key, pitches.start) - leeway),
+    most: min(band.most, job.ruler.shift(key, pitches.end - 1) + leeway),
+  }
+}
+
+// If the leeway is finer than the keys' steps of 0.01 Hz, there are long stretches of a band where
+// they can't all keep the scale. Left in, each would be searched for every part of the other band.
+fn trimmed(job: Job, band: Band, side: Side) -> Band {
+  claim band.least <= result.least and result.most <= band.most
+  claim loses_no_plan(job, side, band, result)
+
+  var rest = band
+  loop {
+    invariant band.least <= rest.least and rest.most <= band.most
+    invariant loses_no_plan(job, side, band, rest)
+    decreases max(rest.most - rest.least + 1, 0)
+
+    before = rest
+    for pair in job.pairs {
+      invariant before.least <= rest.least and rest.most <= before.most
+      invariant loses_no_plan(job, side, band, rest)
+
+      rest = trimmed_for_key(job, rest, side.key(pair))
+    }
+
+    if rest == before { return rest }
+  }
+}
+
 // Splits a band in which the targets bend the scale, or returns none if they keep it.
 fn split(job: Job, bands: Bands, targets: [Target]) -> (Bands, Bands)? {
   require targets.size == job.pairs.size
@@ -164,10 +219,16 @@ fn split(job: Job, bands: Bands, targets: [Target]) -> (Bands, Bands)? {
 
   if high_change <= leeway or (low_change > leeway and bands.low.width() >= bands.high.width()) {
     (flat, sharp) = bands.low.halves(leeway)
-    (Bands { ..bands, low: flat }, Bands { ..bands, low: sharp })
+    (
+      Bands { ..bands, low: trimmed(job, flat, :low) },
+      Bands { ..bands, low: trimmed(job, sharp, :low) },
+    )
   } else {
     (flat, sharp) = bands.high.halves(leeway)
-    (Bands { ..bands, high: flat }, Bands { ..bands, high: sharp })
+    (
+      Bands { ..bands, high: trimmed(job, flat, :high) },
+      Bands { ..bands, high: trimmed(job, sharp, :high) },
+    )
   }
 }
 

@@ -14,6 +14,22 @@ spec fn all_fit(job: Job, bands: Bands, targets: [Target]) -> Bool {
     and every i, pair in job.pairs { fits(job, bands, pair, targets[i]) }
 }
 
+spec fn side_fits(job: Job, side: Side, band: Band, targets: [Target]) -> Bool {
+  targets.size == job.pairs.size and every i, pair in job.pairs {
+    pitch = if side is :low { targets[i].low } else { targets[i].high }
+    job.ruler.has(pitch) and band.least <= rules.interval(job, side.key(pair), pitch) <= band.most
+  }
+}
+
+// Each plan that keeps the scale within `whole` is within `part` too.
+spec fn loses_no_plan(job: Job, side: Side, whole: Band, part: Band) -> Bool {
+  every rival: List<Target> {
+    if side_fits(job, side, whole, rival) and rules.keeps_scale(job, rival) {
+      side_fits(job, side, part, rival)
+    }
+  }
+}
+
 spec fn is_inside(inner: Bands, outer: Bands) -> Bool {
   outer.low.least <= inner.low.least
     and inner.low.most <= outer.low.most
