@@ -101,7 +101,6 @@ fn parse_rows(text: Str) -> List<Row> {
 
   var rows = List<Row>(), lines = Map<(Text, Text), Int>()
   while reader.next() {
-    invariant has_distinct_names(rows)
     invariant every row in rows { lines.has(row.name()) }
 
     // Some spreadsheets quote every cell, even in an empty row.

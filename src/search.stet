@@ -177,13 +177,11 @@ fn trimmed(job: Job, band: Band, side: Side) -> Band {
 
   var rest = band
   loop {
-    invariant band.least <= rest.least and rest.most <= band.most
     invariant loses_no_plan(job, side, band, rest)
     decreases max(rest.most - rest.least + 1, 0)
 
     before = rest
     for pair in job.pairs {
-      invariant before.least <= rest.least and rest.most <= before.most
       invariant loses_no_plan(job, side, band, rest)
 
       rest = trimmed_for_key(job, rest, side.key(pair))

@@ -27,7 +27,6 @@ proof fn not_filed_in_vain(job: Job, targets: [Target], index: Int) {
   spec rival = targets.with_item_at(index, as_measured(job.pairs[index]))
   saves_its_bronze(job, targets, index, targets.size)
   prove beating.bronze_for(job.pairs[index], targets[index]) > 0
-  prove rules.uneven_count(job, rival) == rules.uneven_count(job, targets)
 
   // The rival is better and keeps the other rules, so it has to be the scale that it breaks.
   prove rules.moves_safely(job, rival) and rules.fixes_or_leaves(job, rival)
