@@ -97,6 +97,8 @@ fn main() -> u8 {
     any cli.read<Options>(_, _, _, _, _) returned typed { given == typed }
   }
 
+  // Good options always lead to advice, and the exit code follows it.
+  claim cli.read<Options>(_, _, _, _, _) called
   claim after cli.read<Options>(_, _, _, _, _) returned _ { advise called }
   claim every advise(_) returned is_even {
     result == if is_even { 0 } else { 1 }
