@@ -10,7 +10,9 @@
   along the scale. To free one pair of instruments from the rest, give it a file of its own.
 - **What if the low partner measures above the high one?** "The lower partner" is taken to be the
   key of the lower instrument (the pengumbang). The plan puts it back below if the limits allow, and
-  the sheet warns that the two readings may have been swapped.
+  the sheet warns that the two readings may have been swapped. So 1807/1800, which beats at 7 Hz
+  already, is filed until its keys have changed places. If "stays the lower one" means the key that
+  sounds lower today, such a pair should be left alone instead.
 - **Is it worth filing good pairs to fix a bad one?** Taken as yes: even beating comes first, and
   the least filing second. The sheet points out each good pair that's filed for that reason.
 - **Is "a pair" two keys or two instruments?** Two matching keys. One hopeless pair doesn't stop the

@@ -61,7 +61,7 @@ tables. They hold for any readings and limits.
 
 **Proved of the sheet** (src/sheet_rules.stet, src/main.stet):
 - It's made from that plan, for the rows that were read from your file and the limits that you gave.
-  No two rows have the same name.
+  No two rows have exactly the same name.
 - TO FILE has one line for each key that moves, and no others. Each has the right name, partner,
   RAISE or LOWER, pitches, cents and beats.
 - Every other pair is listed once, as already even or as one that can't be fixed, whichever is true.
@@ -84,6 +84,7 @@ ratio, `--leeway 0` counts as two millionths of a cent, and is kept to about fou
 
 **Only tested:**
 - Reading the options' text, and turning the file into rows with none lost or changed.
+- Refusing names that differ only in case, spacing or invisible characters.
 - Laying out the cells under their titles, the sheet's heading and totals, and the grams it prints.
 - That `--leeway 0` finds the plans that keep the scale exactly.
 - That a good file gets a sheet, and not an error or a panic.
