@@ -7,7 +7,11 @@ import ./ruler { Reading }
 // measures higher today.
 pub data Pair { low: Reading, high: Reading }
 
-pub data Row { instrument: Text, key: Text, pair: Pair }
+// Two rows have the same tone if its `key` is the same, however each spells it.
+pub data ToneName { spelling: Text, key: Text }
+
+// A row with no tone stands alone.
+pub data Row { instrument: Text, key: Text, pair: Pair, tone: ToneName? = none }
 
 pub spec fn has_distinct_names(rows: [Row]) -> Bool {
   every i, a in rows {
@@ -22,6 +26,10 @@ pub data BadReadings { message: Text }
 data Cells { instrument: Text, key: Text, low_hz: Text, high_hz: Text }
 
 Cells is csv.Csv
+
+data ToneCell { tone: Text }
+
+ToneCell is csv.Csv
 
 pub type Hertz = Decimal(2)
 
@@ -44,6 +52,11 @@ fn parse_name(cell: Str, column: Str, line: Int) -> Text {
   }
 
   name
+}
+
+fn parse_tone(cell: Str) -> ToneName? {
+  key = name_key(cell)
+  if key.is_empty() { none } else { ToneName { spelling: unicode.trim(cell), key } }
 }
 
 fn to_reading(cell: Str) -> Reading? { Reading.of((try Hertz.read(cell.trim())).units) }
@@ -91,7 +104,7 @@ fn clear_empty_rows(text: Str) -> Text {
   lines.map(line => if line.split(',').all(cell => cell.is_blank()) { "" } else { line }).join("\n")
 }
 
-fn parse_rows(text: Str) -> List<Row> {
+fn parse_rows(text: Str, with_tones: Bool) -> List<Row> {
   claim if succeeds { has_distinct_names(result) }
 
   cleared = clear_empty_rows(text)
@@ -99,7 +112,7 @@ fn parse_rows(text: Str) -> List<Row> {
   refuse_hidden_row(reader.names, reader.line)
   reader.rename_columns(name_key)
 
-  var rows = List<Row>(), lines = Map<(Text, Text), Int>()
+  var rows = List<Row>(), lines = Map<(Text, Text), Int>(), tone_lines = Map<(Text, Text), Int>()
   while reader.next() {
     invariant every row in rows { lines.has(row.name()) }
 
@@ -107,7 +120,8 @@ fn parse_rows(text: Str) -> List<Row> {
     if reader.row.all(cell => cell.is_blank()) { continue }
     line = reader.line
     refuse_hidden_row(reader.row, line)
-    row = parse_row(reader.decode<Cells>(), line)
+    var row = parse_row(reader.decode<Cells>(), line)
+    if with_tones { row.tone = parse_tone(reader.decode<ToneCell>().tone) }
 
     // A key that's listed twice would be filed twice.
     name = row.name()
@@ -117,6 +131,16 @@ fn parse_rows(text: Str) -> List<Row> {
       }
     }
 
+    if row.tone is some(tone) {
+      if tone_lines.get((name.0, tone.key)) is some(earlier) {
+        fail BadReadings {
+          message: "line {line}: {row.instrument} already has the tone {tone.spelling}, on line {earlier}",
+        }
+      }
+
+      tone_lines[(name.0, tone.key)] = line
+    }
+
     lines[name] = line
     rows.push(row)
   }
@@ -124,10 +148,11 @@ fn parse_rows(text: Str) -> List<Row> {
   rows
 }
 
-pub fn parse(text: Str) -> List<Row> {
+// The `tone` column is needed if `with_tones` is true, and otherwise it's ignored.
+pub fn parse(text: Str, with_tones: Bool = false) -> List<Row> {
   claim if succeeds { not result.is_empty() and has_distinct_names(result) }
 
-  rows = parse_rows(text) catch e {
+  rows = parse_rows(text, with_tones) catch e {
     match e {
       BadReadings(problem) => fail problem
       csv.ParseError(problem) => fail BadReadings { message: "{problem}" }

@@ -3,8 +3,8 @@ import random
 const header = "instrument,key,low_hz,high_hz\n"
 const sample: Str = embed "../samples/gong-kebyar.csv"
 
-fn complaint(text: Str) -> Text {
-  _ = parse(text) catch e { return e.message }
+fn complaint(text: Str, with_tones: Bool = false) -> Text {
+  _ = parse(text, with_tones) catch e { return e.message }
   "accepted"
 }
 
@@ -110,7 +110,7 @@ test "a damaged file is read or refused, and never panics" (position: u16, new_b
   var damaged = copy sample.bytes
   index = Int(position) % damaged.size
   if new_byte is some(byte) { damaged[index] = byte } else { damaged.truncate(index) }
-  expect not complaint(damaged.utf8_lossy()).is_empty()
+  expect not complaint(damaged.utf8_lossy(), each(false, true)).is_empty()
 }
 
 // The claims begin at the rows, so they wouldn't notice one that was lost or misnamed here.
@@ -205,4 +205,34 @@ test "a quoted note may have commas, pitches and several lines" {
 test "a column can't be given twice" {
   expect complaint("instrument,key,low_hz,high_hz,LOW_HZ\na,b,300,306,200")
     == "two columns have the same name, on line 1"
+}
+
+const tone_header = "instrument,key,low_hz,high_hz, Tone\n"
+
+test "every pair of the sample has a tone" {
+  expect parse(sample, with_tones: true).all(row => row.tone is not none)
+}
+
+test "tones are compared as names are, and keep their spelling" {
+  spelling = each("Dong 2", "dong  2", "dong\u{a0}2", "do\u{200b}ng 2")
+  text = "{tone_header}a,1,280,287,dong 2\nb,1,280,287, {spelling} \nc,1,280,287,d\u{43e}ng 2"
+  rows = parse(text, with_tones: true)
+  expect rows[1].tone?.spelling == spelling
+  expect rows[1].tone?.key == rows[0].tone?.key and rows[2].tone?.key != rows[0].tone?.key
+}
+
+test "an instrument may have any number of blank tones" {
+  blank = each("", " ", "\u{200b}")
+  rows = parse("{tone_header}a,1,280,287,{blank}\na,2,300,307,{blank}", with_tones: true)
+  expect rows.size == 2 and rows.all(row => row.tone is none)
+}
+
+test "an instrument can't have a tone twice, unless tones are ignored" {
+  text = "{tone_header}pemade,1,280,287,dong\njublag,1,280,287,dong\nPemade,6,560,567,DONG"
+  expect complaint(text, with_tones: true) == "line 4: Pemade already has the tone DONG, on line 2"
+  expect parse(text).all(row => row.tone is none)
+}
+
+test "a missing tone column is refused by name" {
+  expect complaint("{header}a,1,280,287", with_tones: true).contains("tone")
 }

@@ -107,7 +107,7 @@ fn pairs_noted(entries: [Entry], note: fn(Entry) -> Text?) -> List<List<Text>> {
     }
 
     text = note(entry) else continue
-    Row { instrument, key, pair } = entry.row
+    Row { instrument, key, pair, tone: _ } = entry.row
     beat = as_measured(pair).beat()
     lines.push([instrument, key, hertz(pair.low), hertz(pair.high), hertz(beat), text])
   }
