@@ -54,7 +54,7 @@ pub fn verdict(job: Job, targets: [Target], index: Int) -> Verdict {
   beats = job.limits.beats
   if not beats.has(target.beat()) {
     if is_within_reach(job, pair) { :held_by_scale } else { :out_of_reach }
-  } else if target == as_measured(pair) {
+  } else if target.low == pair.low and target.high == pair.high {
     :already_even
   } else if beats.has(as_measured(pair).beat()) {
     :moved_for_scale

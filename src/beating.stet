@@ -8,15 +8,19 @@ part proofs/beating
 // The beat rates that count as even. They're above zero, which keeps the low partner below.
 pub data Beats { slowest: Centihertz, fastest: Centihertz } where 0 < slowest <= fastest
 
-// Where a pair's keys are to end up.
-pub data Target { low: Centihertz, high: Centihertz }
+// Where a pair's keys are to end up, and whether the plan counts it as in tune. The pitches alone
+// don't tell, since a pair may beat evenly and yet not match its tone.
+pub data Target { low: Centihertz, high: Centihertz, is_in_tune: Bool = true }
 
 // Two keys beat at the difference of their pitches. It's negative if they've crossed.
 pub fn Target.beat(self) -> Centihertz { @high - @low }
 
 pub fn Beats.has(self, beat: Centihertz) -> Bool { @slowest <= beat <= @fastest }
 
-pub fn as_measured(pair: Pair) -> Target { Target { low: pair.low, high: pair.high } }
+// The target of a pair that a plan leaves out.
+pub fn as_measured(pair: Pair) -> Target {
+  Target { low: pair.low, high: pair.high, is_in_tune: false }
+}
 
 pub spec fn Beats.is_even(self, target: Target) -> Bool {
   @slowest <= target.high - target.low <= @fastest
@@ -27,7 +31,7 @@ pub spec fn bronze_for(pair: Pair, target: Target) -> Int {
 }
 
 pub spec fn is_candidate(target: Target, lows: Span, highs: Span, beats: Beats) -> Bool {
-  lows.has(target.low) and highs.has(target.high) and beats.is_even(target)
+  target.is_in_tune and lows.has(target.low) and highs.has(target.high) and beats.is_even(target)
 }
 
 pub fn filing_for(pair: Pair, target: Target) -> Nanograms {
