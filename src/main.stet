@@ -72,16 +72,16 @@ fn Options.limits(self) -> Limits {
 fn advise(options: Options) -> Bool {
   claim before io.write_stdout(text) { is_sheet_for(text, options) }
   claim if succeeds {
-    io.write_stdout returned _ and any sheet.compose(_, job, targets) returned _ {
-      result == (rules.uneven_count(job, targets) == 0)
+    io.write_stdout returned _ and any sheet.compose(_, _, targets) returned _ {
+      result == (rules.left_out_count(targets) == 0)
     }
   }
 
   rows = readings.parse(io.read_text(options.file.path()))
-  job = Job(rows.map(row => row.pair), options.limits())
+  job = Job(rows.map(row => row.pair), readings.tone_numbers(rows), options.limits())
   targets = search.best_targets(job)
   io.write_stdout(sheet.compose(rows, job, targets).text())
-  targets.all(target => job.limits.beats.has(target.beat()))
+  targets.all(target => target.is_in_tune)
 }
 
 fn report_error(message: Str) -> u8 {

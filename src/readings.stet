@@ -163,3 +163,17 @@ pub fn parse(text: Str, with_tones: Bool = false) -> List<Row> {
   if rows.is_empty() { fail BadReadings { message: "there are no pairs to tune" } }
   rows
 }
+
+pub spec fn have_same_tone(a: Row, b: Row) -> Bool {
+  a.tone is some(first) and b.tone is some(second) and first.key == second.key
+}
+
+// For each row, the index of the first row of its tone, or its own if it stands alone.
+pub fn tone_numbers(rows: [Row]) -> List<Int> {
+  var numbers = List<Int>(), firsts = Map<Text, Int>()
+  for i, row in rows {
+    numbers.push(if row.tone is some(tone) { firsts.get_or_insert(tone.key, i) } else { i })
+  }
+
+  numbers
+}

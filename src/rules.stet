@@ -41,16 +41,37 @@ pub spec fn keeps_scale(job: Job, targets: [Target]) -> Bool {
 // Rules 3 and 4.
 pub spec fn fixes_or_leaves(job: Job, targets: [Target]) -> Bool {
   targets.size == job.pairs.size and every i, pair in job.pairs {
-    job.limits.beats.is_even(targets[i]) or is_untouched(pair, targets[i])
+    if targets[i].is_in_tune {
+      job.limits.beats.is_even(targets[i])
+    } else {
+      is_untouched(pair, targets[i])
+    }
   }
 }
 
-pub spec fn is_allowed(job: Job, targets: [Target]) -> Bool {
-  moves_safely(job, targets) and keeps_scale(job, targets) and fixes_or_leaves(job, targets)
+// The rest of rule 3.
+pub spec fn matches_tones(job: Job, targets: [Target]) -> Bool {
+  unison = job.limits.unison else 0
+  targets.size == job.tones.size and every i, a in targets {
+    every j, b in targets {
+      if job.tones[i] == job.tones[j] and a.is_in_tune and b.is_in_tune {
+        (a.low - b.low).abs() <= unison and (a.high - b.high).abs() <= unison
+      }
+    }
+  }
 }
 
-pub spec fn uneven_count(job: Job, targets: [Target]) -> Int {
-  targets.count(target => not job.limits.beats.is_even(target))
+// All but the leeway is kept.
+pub spec fn is_possible(job: Job, targets: [Target]) -> Bool {
+  moves_safely(job, targets) and fixes_or_leaves(job, targets) and matches_tones(job, targets)
+}
+
+pub spec fn is_allowed(job: Job, targets: [Target]) -> Bool {
+  is_possible(job, targets) and keeps_scale(job, targets)
+}
+
+pub spec fn left_out_count(targets: [Target]) -> Int {
+  targets.count(target => not target.is_in_tune)
 }
 
 pub spec fn total_bronze(job: Job, targets: [Target]) -> Int {
@@ -66,8 +87,8 @@ pub proof fn one_more_pair(job: Job, targets: [Target], count: Int) {
 
 // Rule 5.
 pub spec fn is_as_good(job: Job, targets: [Target], rival: [Target]) -> Bool {
-  uneven_count(job, targets) < uneven_count(job, rival)
-    or (uneven_count(job, targets) == uneven_count(job, rival)
+  left_out_count(targets) < left_out_count(rival)
+    or (left_out_count(targets) == left_out_count(rival)
       and total_bronze(job, targets) <= total_bronze(job, rival))
 }
 

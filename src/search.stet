@@ -1,18 +1,19 @@
-// Finds the plan that makes the most pairs even, and among those the one with the least filing.
+// Finds the plan that puts the most pairs in tune, and among those the one with the least filing.
 //
 // An interval changes by the difference of its two keys' shifts. So the scale is kept just when all
 // the low keys' shifts fit in one band as wide as the leeway, and all the high keys' in another.
-// Once the bands are chosen, each pair can be tuned by itself.
+// Once the bands are chosen, each tone can be tuned by itself.
 //
 // The bands are found by branch and bound. They start as wide as a key may move, and a draft tunes
-// each pair within them. No plan in those bands is better than the draft. If it bends the scale,
+// each tone within them. No plan in those bands is better than the draft. If it bends the scale,
 // the band at fault is split in two, and each half is searched unless its draft is no better than
 // the best plan so far.
 import ./beating { Target, as_measured, cheapest, filing_for }
 import ./cents { Microcents }
 import ./job { Job }
+import ./matching { Member, Tone }
 import ./readings { Pair }
-import ./ruler { Reading }
+import ./ruler { Allowance, Reading }
 import ./rules
 
 part proofs/search
@@ -24,7 +25,7 @@ data Bands { low: Band, high: Band }
 
 type Side = low | high
 
-data Score { uneven: Int, filing: i128 }
+data Score { left_out: Int, filing: i128 }
 
 data Plan { targets: List<Target>, score: Score }
 
@@ -38,28 +39,37 @@ fn Band.halves(self, leeway: Microcents) -> (Band, Band) {
   (Band { least: @least, most: middle + leeway }, Band { least: middle + 1, most: @most })
 }
 
+// A pair that's left alone is still part of the scale.
+fn Bands.can_leave_alone(self) -> Bool { @low.has(0) and @high.has(0) }
+
+// The bands that let every key move by `reach`, up or down.
+fn bands_within(reach: Allowance) -> Bands {
+  band = Band { least: -reach, most: reach }
+  Bands { low: band, high: band }
+}
+
 fn Side.key(self, pair: Pair) -> Reading {
   if self is :low { pair.low } else { pair.high }
 }
 
 fn Score.is_better_than(self, other: Score) -> Bool {
-  @uneven < other.uneven or (@uneven == other.uneven and @filing < other.filing)
+  @left_out < other.left_out or (@left_out == other.left_out and @filing < other.filing)
 }
 
 fn scored(job: Job, take targets: List<Target>) -> Plan {
   require targets.size == job.pairs.size
   claim result.targets == old targets and is_scored(job, result)
 
-  var uneven = 0, filing: i128 = 0
+  var left_out = 0, filing: i128 = 0
   for i, pair in job.pairs {
     invariant filing == rules.total_bronze(job, targets[..i])
 
     proof rules.one_more_pair(job, targets, i)
-    if not job.limits.beats.has(targets[i].beat()) { uneven += 1 }
+    if not targets[i].is_in_tune { left_out += 1 }
     filing += filing_for(pair, targets[i])
   }
 
-  Plan { targets, score: Score { uneven, filing } }
+  Plan { targets, score: Score { left_out, filing } }
 }
 
 // Returns none if the pair can't be made even within the bands, nor left as it is.
@@ -76,31 +86,44 @@ fn draft_pair(job: Job, pair: Pair, bands: Bands) -> Target? {
   highs = job.ruler.reached(pair.high, bands.high.least, bands.high.most)
   if cheapest(pair, lows, highs, job.limits.beats) is some(target) { return target }
 
-  // A pair that's left alone is still part of the scale.
-  if bands.low.has(0) and bands.high.has(0) { as_measured(pair) } else { none }
+  if bands.can_leave_alone() { as_measured(pair) } else { none }
+}
+
+// The pairs at these indexes, as one tone whose keys stay within the bands.
+fn tone_within(job: Job, group: [Int], bands: Bands) -> Tone {
+  var members = List<Member>()
+  for index in group {
+    pair = job.pairs[index]
+    lows = job.ruler.reached(pair.low, bands.low.least, bands.low.most)
+    highs = job.ruler.reached(pair.high, bands.high.least, bands.high.most)
+    members.push(Member { pair, lows, highs })
+  }
+
+  Tone { members, beats: job.limits.beats, unison: job.limits.widest_gap() }
+}
+
+// Sets the targets of one tone's pairs. Returns false if they can't all be put in tune within the
+// bands, nor any left as it is.
+fn draft_tone(job: Job, tone: Int, bands: Bands, edit targets: List<Target>) -> Bool {
+  group = job.groups[tone]
+  if group.is_empty() { return true }
+  if group is [index] {
+    targets[index] = draft_pair(job, job.pairs[index], bands) else return false
+    return true
+  }
+
+  tuned = tone_within(job, group, bands).best_targets()
+  for k, index in group { targets[index] = tuned[k] }
+  bands.can_leave_alone() or tuned.all(target => target.is_in_tune)
 }
 
 // The best plan within the bands, with no regard for the leeway.
 fn draft(job: Job, bands: Bands) -> Plan? {
   claim is_draft(job, bands, result)
 
-  var targets = List<Target>()
-  for i, pair in job.pairs {
-    invariant targets.size == i
-    invariant every j in 0..i { fits(job, bands, job.pairs[j], targets[j]) }
-    invariant every rival: List<Target> {
-      if all_fit(job, bands, rival) {
-        every j in 0..i { is_as_good_for(job, job.pairs[j], targets[j], rival[j]) }
-      }
-    }
-
-    targets.push(try draft_pair(job, pair, bands))
-  }
-
-  prove every rival: List<Target> {
-    if all_fit(job, bands, rival) { rules.is_as_good(job, targets, rival) }
-  } by {
-    pair_by_pair(job, targets, rival, targets.size)
+  var targets = job.pairs.map(as_measured)
+  for tone in 0..job.groups.size {
+    if not draft_tone(job, tone, bands, edit targets) { return none }
   }
 
   scored(job, targets)
@@ -277,7 +300,7 @@ pub fn best_targets(job: Job) -> List<Target> {
   }
 
   // No bronze is filed in vain: unless more pairs end up even, every key is left as it is.
-  claim if rules.uneven_count(job, result) >= rules.uneven_count(job, job.pairs.map(as_measured)) {
+  claim if rules.left_out_count(result) >= rules.left_out_count(job.pairs.map(as_measured)) {
     every i, pair in job.pairs { rules.is_untouched(pair, result[i]) }
   } by {
     free_only_if_untouched(job, job.pairs.map(as_measured), job.pairs.size)
@@ -285,8 +308,10 @@ pub fn best_targets(job: Job) -> List<Target> {
   }
 
   var best = scored(job, job.pairs.map(as_measured))
-  widest = Band { least: -job.limits.max_move, most: job.limits.max_move }
-  bands = Bands { low: widest, high: widest }
-  explore(job, bands, draft(job, bands), edit best)
+
+  // The first plan to beat is the best one that files nothing.
+  (still, widest) = (bands_within(0), bands_within(job.limits.max_move))
+  explore(job, still, draft(job, still), edit best)
+  explore(job, widest, draft(job, widest), edit best)
   best.targets
 }

@@ -1,12 +1,17 @@
+import random
 import ./beating { Beats }
 import ./cents { cent }
 import ./job { Limits }
+
+fn without_tones(pairs: [Pair], limits: Limits) -> Job {
+  Job(pairs, List.filled_by(pairs.size, i => i), limits)
+}
 
 // Tunes to 7 Hz. Pitches are in centihertz, and limits are in cents.
 fn tune(readings: [(Int, Int)], max_move: Int, leeway: Int) -> List<(Int, Int)> {
   pairs = readings.map(((low, high)) => Pair { low, high })
   beats = Beats { slowest: 700, fastest: 700 }
-  job = Job(pairs, Limits { beats, max_move: max_move * cent, leeway: leeway * cent })
+  job = without_tones(pairs, Limits { beats, max_move: max_move * cent, leeway: leeway * cent })
   best_targets(job).map(target => (target.low, target.high))
 }
 
@@ -49,7 +54,7 @@ test "small changes to neighboring steps can't add up along the scale" {
 test "the smallest leeways let keys a fifth apart move by exactly the same ratio" {
   pairs = [Pair { low: 30_000, high: 30_600 }, Pair { low: 45_000, high: 45_550 }]
   beats = Beats { slowest: 700, fastest: 700 }
-  job = Job(pairs, Limits { beats, max_move: 20 * cent, leeway: each(0, cent / 100) })
+  job = without_tones(pairs, Limits { beats, max_move: 20 * cent, leeway: each(0, cent / 100) })
   expect best_targets(job).map(target => (target.low, target.high))
     == [(29_900, 30_600), (44_850, 45_550)]
 }
@@ -57,7 +62,7 @@ test "the smallest leeways let keys a fifth apart move by exactly the same ratio
 test "with no leeway, keys a fifth apart aren't filed further than they need to be" {
   pairs = [Pair { low: 25_000, high: 25_660 }, Pair { low: 37_500, high: 38_150 }]
   beats = Beats { slowest: 680, fastest: 720 }
-  job = Job(pairs, Limits { beats, max_move: 20 * cent, leeway: 0 })
+  job = without_tones(pairs, Limits { beats, max_move: 20 * cent, leeway: 0 })
   expect best_targets(job).map(target => (target.low, target.high))
     == [(24_980, 25_660), (37_470, 38_150)]
 }
@@ -76,7 +81,15 @@ fn grams_filed(from: Int, to: Int) -> F64 {
   if change > 0.0 { weight * change / 2.0 } else { weight * -change / 3.0 }
 }
 
-data Model { pairs: List<Pair>, slowest: Int, fastest: Int, max_move: F64, leeway: F64 }
+data Model {
+  pairs: List<Pair>,
+  slowest: Int,
+  fastest: Int,
+  max_move: F64,
+  leeway: F64,
+  tones: List<Int> = [0, 1, 2],
+  unison: Int = 0,
+}
 
 fn Model.is_even(self, target: Target) -> Bool { @slowest <= target.high - target.low <= @fastest }
 
@@ -84,10 +97,16 @@ fn Model.is_even(self, target: Target) -> Bool { @slowest <= target.high - targe
 fn Model.allows_last(self, targets: [Target]) -> Bool {
   pair = @pairs[targets.size - 1]
   target = targets[targets.size - 1]
-  if not @is_even(target) and (target.low, target.high) != (pair.low, pair.high) { return false }
+  if target.is_in_tune and not @is_even(target) { return false }
+  if not target.is_in_tune and (target.low, target.high) != (pair.low, pair.high) { return false }
   if cents_between(pair.low, target.low).abs() > @max_move { return false }
   if cents_between(pair.high, target.high).abs() > @max_move { return false }
   for i, other in targets {
+    if @tones[i] == @tones[targets.size - 1] and other.is_in_tune and target.is_in_tune {
+      if (other.low - target.low).abs() > @unison { return false }
+      if (other.high - target.high).abs() > @unison { return false }
+    }
+
     low = cents_between(other.low, target.low) - cents_between(@pairs[i].low, pair.low)
     high = cents_between(other.high, target.high) - cents_between(@pairs[i].high, pair.high)
     if low.abs() > @leeway or high.abs() > @leeway { return false }
@@ -102,7 +121,7 @@ fn Model.score(self, targets: [Target]) -> (Int, F64) {
     grams += grams_filed(pair.low, targets[i].low) + grams_filed(pair.high, targets[i].high)
   }
 
-  (targets.count(target => not @is_even(target)), grams)
+  (targets.count(target => not target.is_in_tune), grams)
 }
 
 fn Model.try_all(self, edit targets: List<Target>, edit best: (Int, F64)) {
@@ -118,6 +137,10 @@ fn Model.try_all(self, edit targets: List<Target>, edit best: (Int, F64)) {
       _ = targets.pop()
     }
   }
+
+  targets.push(Target { low: pair.low, high: pair.high, is_in_tune: false })
+  if @allows_last(targets) { @try_all(edit targets, edit best) }
+  _ = targets.pop()
 }
 
 type SmallLimit = Int where 0 <= it <= 4
@@ -131,7 +154,7 @@ test "the search agrees with trying every plan" (
   pairs = small.map(pair => Pair { low: pair.low, high: pair.low + pair.beat })
   beats = Beats { slowest: 6, fastest: if is_exact { 6 } else { 7 } }
   limits = Limits { beats, max_move: max_move * cent, leeway: leeway * cent }
-  targets = best_targets(Job(pairs, limits))
+  targets = best_targets(without_tones(pairs, limits))
 
   model = Model {
     pairs,
@@ -147,6 +170,63 @@ test "the search agrees with trying every plan" (
   model.try_all(edit trial, edit best)
   (uneven, grams) = model.score(targets)
   expect uneven == best.0 and (grams - best.1).abs() < 1.0e-6
+}
+
+// Of all the ways to say which pairs are in tune at these pitches, the one with the most, and then
+// the earliest.
+fn Model.earliest_in_tune(self, targets: [Target]) -> List<Target> {
+  var best = List<Target>(), most = -1
+  for bits in reverse 0..(1 << targets.size) {
+    trial = List.filled_by(targets.size, i => Target {
+      ..targets[i],
+      is_in_tune: ((bits >> (targets.size - 1 - i)) & 1) == 1,
+    })
+
+    count = trial.count(target => target.is_in_tune)
+    is_allowed = List.filled_by(trial.size, i => @allows_last(trial[..i + 1])).all(ok => ok)
+    if count > most and is_allowed { (best, most) = (trial, count) }
+  }
+
+  best
+}
+
+test "with tones, the search agrees with trying every plan" (seed: u64) {
+  var rng = random.new(seed), pairs = List<Pair>(), tones = List<Int>()
+  for _ in 0..4 {
+    tone = rng.below(2) * rng.below(4)
+    low = 2020 + 250 * tone + rng.below(7)
+    pairs.push(Pair { low, high: low + 4 + rng.below(6) })
+    tones.push(tone)
+  }
+
+  (slowest, fastest) = (6, 6 + rng.below(3))
+  (max_move, leeway, unison) = (rng.below(4), rng.below(5), rng.below(4))
+  limits = Limits {
+    beats: Beats { slowest, fastest },
+    max_move: max_move * cent,
+    leeway: leeway * cent,
+    unison,
+  }
+
+  targets = best_targets(Job(pairs, tones, limits))
+
+  model = Model {
+    pairs,
+    slowest,
+    fastest,
+    max_move: F64(max_move),
+    leeway: F64(leeway),
+    tones,
+    unison,
+  }
+
+  for done in 1..=pairs.size { expect model.allows_last(targets[..done]) }
+  expect targets == model.earliest_in_tune(targets)
+
+  var best = (pairs.size + 1, 0.0), trial = List<Target>()
+  model.try_all(edit trial, edit best)
+  (left_out, grams) = model.score(targets)
+  expect left_out == best.0 and (grams - best.1).abs() < 1.0e-6
 }
 
 type Fundamental = Int where 5000 <= it <= 20_000
@@ -176,7 +256,7 @@ test "with no leeway, the search does as well as any plan that's exact" (
 
   (slowest, fastest) = (700, if has_tolerance { 740 } else { 700 })
   limits = Limits { beats: Beats { slowest, fastest }, max_move: 10 * cent, leeway: 0 }
-  targets = best_targets(Job(pairs, limits))
+  targets = best_targets(without_tones(pairs, limits))
 
   // README.md allows about four millionths of a cent for rounding.
   model = Model { pairs, slowest, fastest, max_move: 10.0, leeway: 4.1e-6 }

@@ -5,7 +5,7 @@ fn sheet_for(lines: Str, max_move: Int, leeway: Int) -> Text {
   rows = readings.parse("instrument,key,low_hz,high_hz\n{lines}")
   beats = Beats { slowest: 700, fastest: 700 }
   limits = Limits { beats, max_move: max_move * cent, leeway: leeway * cent }
-  job = Job(rows.map(row => row.pair), limits)
+  job = Job(rows.map(row => row.pair), readings.tone_numbers(rows), limits)
   compose(rows, job, search.best_targets(job)).text()
 }
 

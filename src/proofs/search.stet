@@ -48,7 +48,7 @@ spec fn is_in_reach(job: Job, bands: Bands) -> Bool {
 }
 
 spec fn is_scored(job: Job, plan: Plan) -> Bool {
-  plan.score.uneven == rules.uneven_count(job, plan.targets)
+  plan.score.left_out == rules.left_out_count(plan.targets)
     and plan.score.filing == rules.total_bronze(job, plan.targets)
 }
 
@@ -67,18 +67,6 @@ spec fn is_draft(job: Job, bands: Bands, drafted: Plan?) -> Bool {
         drafted is some(plan) and rules.is_as_good(job, plan.targets, rival)
       }
     }
-}
-
-// A plan that's as good for each pair is as good in all.
-proof fn pair_by_pair(job: Job, targets: [Target], rival: [Target], count: Int) {
-  require 0 <= count <= job.pairs.size and job.pairs.size == targets.size == rival.size
-  require every i, pair in job.pairs { is_as_good_for(job, pair, targets[i], rival[i]) }
-  claim rules.is_as_good(job, targets[..count], rival[..count])
-
-  if count > 0 {
-    pair_by_pair(job, targets, rival, count - 1)
-    rules.one_more_pair(job, targets, count - 1)
-  }
 }
 
 proof fn free_only_if_untouched(job: Job, targets: [Target], count: Int) {
