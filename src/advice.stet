@@ -3,6 +3,7 @@ import ./beating { Target, as_measured, cheapest }
 import ./job { Job }
 import ./readings { Pair }
 import ./rules
+import ./search
 
 part proofs/advice
 
@@ -10,10 +11,10 @@ pub type Verdict =
   | already_even
   | fixed
   | moved_for_scale  // It was even, and moves so that its intervals to the fixed pairs are kept.
+  | moved_for_tone   // It was even, and moves to match the rest of its tone.
   | out_of_reach     // Its keys can't move far enough.
+  | unmatchable      // It could be made even, but not along with its tone's in-tune pairs.
   | held_by_scale    // Its keys could move far enough, but the leeway doesn't let them.
-
-pub fn Verdict.is_left_uneven(self) -> Bool { self is :out_of_reach | :held_by_scale }
 
 fn is_within_reach(job: Job, pair: Pair) -> Bool {
   require job.ruler.has(pair.low) and job.ruler.has(pair.high)
@@ -25,20 +26,45 @@ fn is_within_reach(job: Job, pair: Pair) -> Bool {
   cheapest(pair, lows, highs, job.limits.beats) is not none
 }
 
+fn can_join_its_tone(job: Job, targets: [Target], index: Int) -> Bool {
+  require 0 <= index < job.pairs.size == targets.size
+  claim result == rules.is_matchable(job, targets, index)
+
+  search.can_match(job, job.group_of(index).filter(i => i == index or targets[i].is_in_tune))
+}
+
+// Whether leaving just this pair alone would break the leeway.
+fn is_needed_by_scale(job: Job, targets: [Target], index: Int) -> Bool {
+  require 0 <= index < job.pairs.size == targets.size
+  claim result == not rules.keeps_scale(job, rules.sparing(job, targets, index))
+
+  var spared = copy targets
+  spared[index] = as_measured(job.pairs[index])
+  (low_change, high_change) = search.interval_changes(job, spared)
+  max(low_change, high_change) > job.limits.widest_change()
+}
+
 // What each verdict tells the tuner about the pair at `index`. No two are true of the same pair.
 pub spec fn is_true(verdict: Verdict, job: Job, targets: [Target], index: Int) -> Bool {
   if not 0 <= index < job.pairs.size == targets.size { return false }
   pair = job.pairs[index]
   was_even = job.limits.beats.is_even(as_measured(pair))
-  is_even = job.limits.beats.is_even(targets[index])
+  is_in_tune = targets[index].is_in_tune
   is_untouched = rules.is_untouched(pair, targets[index])
   match verdict {
-    :already_even => is_even and is_untouched
-    :fixed => is_even and not was_even
+    :already_even => is_in_tune and is_untouched
+    :fixed => is_in_tune and not was_even
     :moved_for_scale =>
-      is_even and not is_untouched and rules.is_moved_for_scale(job, targets, index)
-    :out_of_reach => not is_even and is_untouched and not rules.is_fixable(job, pair)
-    :held_by_scale => not is_even and is_untouched and rules.is_held_by_scale(job, targets, index)
+      is_in_tune and not is_untouched and rules.is_moved_for_scale(job, targets, index)
+    :moved_for_tone =>
+      is_in_tune and not is_untouched and rules.is_moved_for_tone(job, targets, index)
+    :out_of_reach => not is_in_tune and is_untouched and not rules.is_fixable(job, pair)
+    :unmatchable => not is_in_tune
+      and is_untouched
+      and rules.is_fixable(job, pair)
+      and not rules.is_matchable(job, targets, index)
+    :held_by_scale =>
+      not is_in_tune and is_untouched and rules.is_held_by_scale(job, targets, index)
   }
 }
 
@@ -51,14 +77,15 @@ pub fn verdict(job: Job, targets: [Target], index: Int) -> Verdict {
   }
 
   (pair, target) = (job.pairs[index], targets[index])
-  beats = job.limits.beats
-  if not beats.has(target.beat()) {
-    if is_within_reach(job, pair) { :held_by_scale } else { :out_of_reach }
-  } else if target.low == pair.low and target.high == pair.high {
-    :already_even
-  } else if beats.has(as_measured(pair).beat()) {
-    :moved_for_scale
-  } else {
-    :fixed
+  if not target.is_in_tune {
+    if not is_within_reach(job, pair) { return :out_of_reach }
+    return if can_join_its_tone(job, targets, index) { :held_by_scale } else { :unmatchable }
   }
+
+  if target.low == pair.low and target.high == pair.high { return :already_even }
+  if not job.limits.beats.has(as_measured(pair).beat()) { return :fixed }
+
+  // A pair that stands alone has no other reason to move, which saves a pass over all the pairs.
+  if job.group_of(index).size == 1 { return :moved_for_scale }
+  if is_needed_by_scale(job, targets, index) { :moved_for_scale } else { :moved_for_tone }
 }

@@ -53,6 +53,9 @@ fn grouped(tones: [Int]) -> List<List<Int>> {
   groups
 }
 
+// The indexes of the pairs that have the same tone as this one, including its own.
+pub fn Job.group_of(self, index: Int) -> [Int] { @groups[@tones[index]] }
+
 pub fn Job.new(pairs: [Pair], tones: [Int], limits: Limits) -> Job {
   require not pairs.is_empty()
   require tones.size == pairs.size and every tone in tones { 0 <= tone < tones.size }

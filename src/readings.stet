@@ -164,12 +164,22 @@ pub fn parse(text: Str, with_tones: Bool = false) -> List<Row> {
   rows
 }
 
-pub spec fn have_same_tone(a: Row, b: Row) -> Bool {
+spec fn have_same_tone(a: Row, b: Row) -> Bool {
   a.tone is some(first) and b.tone is some(second) and first.key == second.key
+}
+
+pub spec fn are_tones_of(numbers: [Int], rows: [Row]) -> Bool {
+  numbers.size == rows.size and every i, a in rows {
+    every j, b in rows {
+      (numbers[i] == numbers[j]) == (i == j or have_same_tone(a, b))
+    }
+  }
 }
 
 // For each row, the index of the first row of its tone, or its own if it stands alone.
 pub fn tone_numbers(rows: [Row]) -> List<Int> {
+  claim are_tones_of(result, rows)
+
   var numbers = List<Int>(), firsts = Map<Text, Int>()
   for i, row in rows {
     numbers.push(if row.tone is some(tone) { firsts.get_or_insert(tone.key, i) } else { i })

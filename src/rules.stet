@@ -108,25 +108,38 @@ pub spec fn is_fixable(job: Job, pair: Pair) -> Bool {
   }
 }
 
-// "Fixing it as well would bend the scale too far": safe moves could fix the pair, but every plan
-// that does so, and gives up none of the even pairs, breaks the leeway.
+// If the leeway didn't matter, the pair could be in tune along with its tone's in-tune pairs.
+pub spec fn is_matchable(job: Job, targets: [Target], index: Int) -> Bool {
+  0 <= index < job.pairs.size == targets.size and any rival: List<Target> {
+    is_possible(job, rival) and rival[index].is_in_tune and every i, target in targets {
+      if job.tones[i] == job.tones[index] and target.is_in_tune { rival[i].is_in_tune }
+    }
+  }
+}
+
+// "Fixing it as well would bend the scale too far": safe moves could put the pair in tune, but
+// every plan that does so, and gives up none of the in-tune pairs, breaks the leeway.
 pub spec fn is_held_by_scale(job: Job, targets: [Target], index: Int) -> Bool {
   0 <= index < job.pairs.size == targets.size
     and is_fixable(job, job.pairs[index])
+    and is_matchable(job, targets, index)
     and every rival: List<Target> {
-      if moves_safely(job, rival)
-          and fixes_or_leaves(job, rival)
-          and job.limits.beats.is_even(rival[index])
-          and keeps_even_pairs(job, targets, rival) {
+      if is_possible(job, rival) and rival[index].is_in_tune and keeps_in_tune(targets, rival) {
         not keeps_scale(job, rival)
       }
     }
 }
 
-pub spec fn keeps_even_pairs(job: Job, targets: [Target], rival: [Target]) -> Bool {
+pub spec fn keeps_in_tune(targets: [Target], rival: [Target]) -> Bool {
   rival.size == targets.size and every i, target in targets {
-    if job.limits.beats.is_even(target) { job.limits.beats.is_even(rival[i]) }
+    if target.is_in_tune { rival[i].is_in_tune }
   }
+}
+
+// The plan, but with one pair counted as in tune just as it was measured.
+pub spec fn sparing(job: Job, targets: [Target], index: Int) -> [Target] {
+  if not 0 <= index < job.pairs.size == targets.size { return targets }
+  targets.with_item_at(index, Target { low: job.pairs[index].low, high: job.pairs[index].high })
 }
 
 // "Keeps the scale": the pair was even as it was measured, but to follow the rest of the plan and
@@ -134,5 +147,14 @@ pub spec fn keeps_even_pairs(job: Job, targets: [Target], rival: [Target]) -> Bo
 pub spec fn is_moved_for_scale(job: Job, targets: [Target], index: Int) -> Bool {
   0 <= index < job.pairs.size == targets.size
     and job.limits.beats.is_even(as_measured(job.pairs[index]))
-    and not keeps_scale(job, targets.with_item_at(index, as_measured(job.pairs[index])))
+    and not keeps_scale(job, sparing(job, targets, index))
+}
+
+// "Matches its tone": the pair was even, and the scale would let it be, but it would be too far
+// from an in-tune pair of its tone.
+pub spec fn is_moved_for_tone(job: Job, targets: [Target], index: Int) -> Bool {
+  0 <= index < job.pairs.size == targets.size
+    and job.limits.beats.is_even(as_measured(job.pairs[index]))
+    and keeps_scale(job, sparing(job, targets, index))
+    and not matches_tones(job, sparing(job, targets, index))
 }

@@ -315,3 +315,9 @@ pub fn best_targets(job: Job) -> List<Target> {
   explore(job, widest, draft(job, widest), edit best)
   best.targets
 }
+
+// Whether safe moves could put these pairs of one tone in tune together, whatever the leeway.
+pub fn can_match(job: Job, group: [Int]) -> Bool {
+  tone = tone_within(job, group, bands_within(job.limits.max_move))
+  tone.best_targets().all(target => target.is_in_tune)
+}

@@ -22,7 +22,7 @@ pub data Sheet {
   heading: Text,
   crossed: List<List<Text>>,
   to_file: List<List<Text>>,
-  left_uneven: List<List<Text>>,
+  left_out: List<List<Text>>,
   already_even: List<List<Text>>,
   summary: Text,
 }
@@ -46,6 +46,12 @@ fn heading(limits: Limits) -> Text {
     """
 }
 
+table why_filed(verdict: Verdict) -> Text {
+  :moved_for_scale => "keeps the scale"
+  :moved_for_tone  => "matches its tone"
+  else             => ""
+}
+
 fn instruction(job: Job, entry: Entry, partner: Str, from: Reading, to: Centihertz) -> List<Text> {
   require from != to
   claim sheet_rules.names_key(result, entry.row, partner)
@@ -63,7 +69,7 @@ fn instruction(job: Job, entry: Entry, partner: Str, from: Reading, to: Centiher
     "{sign}{in_cents(shift.abs())}",
     grams(F64(filing.estimate(from, to))),
     "{hertz(as_measured(entry.row.pair).beat())} -> {hertz(entry.target.beat())}",
-    if entry.verdict is :moved_for_scale { "keeps the scale" } else { "" },
+    why_filed(entry.verdict),
   ]
 }
 
@@ -124,19 +130,21 @@ fn crossing_warning(entry: Entry) -> Text? {
 }
 
 table why_left_alone(verdict: Verdict) -> Text? {
-  :out_of_reach                               => "its keys may not move far enough"
-  :held_by_scale                              => "fixing it as well would bend the scale too far"
-  :already_even or :fixed or :moved_for_scale => none
+  :out_of_reach                       => "its keys may not move far enough"
+  :unmatchable                        => "it can't be matched to its tone"
+  :held_by_scale                      => "fixing it as well would bend the scale too far"
+  :already_even or :fixed             => none
+  :moved_for_scale or :moved_for_tone => none
 }
 
 fn summary(job: Job, entries: [Entry], targets: [Target]) -> Text {
-  uneven = entries.count(entry => entry.verdict.is_left_uneven())
+  in_tune = targets.count(target => target.is_in_tune)
   var nanograms = 0.0
   for entry in entries { nanograms += F64(filing_for(entry.row.pair, entry.target)) }
   (low_change, high_change) = search.interval_changes(job, targets)
   """
 
-    Pairs that will beat evenly: {entries.size - uneven} of {entries.size}
+    Pairs that will beat evenly: {in_tune} of {entries.size}
     Bronze to file off: about {grams(nanograms)} g
     Largest change to an interval: {in_cents(max(low_change, high_change))} cents
 
@@ -161,14 +169,14 @@ pub fn compose(rows: [Row], job: Job, targets: [Target]) -> Sheet {
   proved require readings.has_distinct_names(rows) and sheet_rules.is_job_for(job, rows)
   proved require rules.is_best(job, targets)
   claim sheet_rules.lists_moves(result.to_file, rows, job, targets)
-  claim sheet_rules.lists_uneven(result.left_uneven, rows, job, targets)
+  claim sheet_rules.lists_left_out(result.left_out, rows, job, targets)
   claim sheet_rules.lists_even(result.already_even, rows, job, targets)
   claim sheet_rules.lists_crossed(result.crossed, rows)
 
   // The tuner is never told both to file a pair and to leave it alone, and no pair is forgotten.
   claim every row in rows {
-    left_alone = sheet_rules.lines_for(result.left_uneven, row)
-      + sheet_rules.lines_for(result.already_even, row)
+    left_alone =
+      sheet_rules.lines_for(result.left_out, row) + sheet_rules.lines_for(result.already_even, row)
     left_alone == if result.to_file.any(line => sheet_rules.names_pair(line, row)) { 0 } else { 1 }
   }
 
@@ -177,7 +185,7 @@ pub fn compose(rows: [Row], job: Job, targets: [Target]) -> Sheet {
     heading: heading(job.limits),
     crossed: pairs_noted(entries, crossing_warning),
     to_file: keys_to_file(job, entries),
-    left_uneven: pairs_noted(entries, entry => why_left_alone(entry.verdict)),
+    left_out: pairs_noted(entries, entry => why_left_alone(entry.verdict)),
     already_even: pairs_noted(entries, entry => {
       if entry.verdict is :already_even { "" } else { none }
     }),
@@ -217,7 +225,7 @@ pub fn Sheet.text(self) -> Text {
   @heading
     + section("MEASURE AGAIN BEFORE YOU FILE", pair_columns, @crossed)
     + section("TO FILE (raise at the ends, lower under the middle)", key_columns, @to_file)
-    + section("CAN'T BE FIXED WITHIN YOUR LIMITS: LEAVE ALONE", pair_columns, @left_uneven)
+    + section("CAN'T BE FIXED WITHIN YOUR LIMITS: LEAVE ALONE", pair_columns, @left_out)
     + section("ALREADY EVEN: LEAVE ALONE", pair_columns, @already_even)
     + @summary
 }

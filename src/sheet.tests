@@ -1,10 +1,12 @@
 import ./beating { Beats }
 import ./cents { cent }
+import ./matching { Unison }
 
-fn sheet_for(lines: Str, max_move: Int, leeway: Int) -> Text {
-  rows = readings.parse("instrument,key,low_hz,high_hz\n{lines}")
+fn sheet_for(lines: Str, max_move: Int, leeway: Int, unison: Unison? = none) -> Text {
+  tone_column = if unison is none { "" } else { ",tone" }
+  rows = readings.parse("instrument,key,low_hz,high_hz{tone_column}\n{lines}", unison is not none)
   beats = Beats { slowest: 700, fastest: 700 }
-  limits = Limits { beats, max_move: max_move * cent, leeway: leeway * cent }
+  limits = Limits { beats, max_move: max_move * cent, leeway: leeway * cent, unison }
   job = Job(rows.map(row => row.pair), readings.tone_numbers(rows), limits)
   compose(rows, job, search.best_targets(job)).text()
 }
@@ -64,4 +66,23 @@ test "a good pair that's filed for the scale's sake is pointed out" {
 test "a name can't break the sheet's lines or drive the terminal" {
   sheet = sheet_for("\"jub\nlag\",\u{1b}[2Jding,280,286", 20, 5)
   expect sheet.contains("jub\u{fffd}lag") and not sheet.contains("\u{1b}")
+}
+
+test "a good pair that's filed for its tone's sake is pointed out" {
+  sheet = sheet_for("ugal,dong,300,307,dong\njublag,dong,301,308,dong", 20, 10, unison: 50)
+  noted = sheet.lines().filter(line => line.ends_with("7.00 -> 7.00  matches its tone"))
+  expect noted.size == 2 and noted.all(line => line.starts_with("jublag"))
+}
+
+test "the scale is blamed if the rest of the tone could safely move to meet a pair" {
+  // The low keys are 28.6 cents apart, so each has to go halfway.
+  lines = "ugal,dong,300,307,dong\njublag,dong,305,312,dong"
+  expect sheet_for(lines, 15, 5, unison: 0)
+    .contains("312.00     7.00  fixing it as well would bend")
+  expect sheet_for(lines, 14, 5, unison: 0).contains("312.00     7.00  it can't be matched")
+}
+
+test "a pair needn't match the others that are left out of its tone" {
+  sheet = sheet_for("a,1,300,307,dong\nb,1,305,312,dong\nc,1,295,302,dong", 20, 5, unison: 0)
+  expect sheet.count("would bend the scale too far") == 2
 }

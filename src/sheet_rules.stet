@@ -4,9 +4,11 @@ import ./job { Job }
 import ./readings { Row }
 import ./rules
 
-// The job's pairs are those of the file's rows, in order.
+// The job's pairs are those of the file's rows, in order, and share a tone just where they do.
 pub spec fn is_job_for(job: Job, rows: [Row]) -> Bool {
-  job.pairs.size == rows.size and every i, row in rows { job.pairs[i] == row.pair }
+  job.pairs.size == rows.size
+    and every i, row in rows { job.pairs[i] == row.pair }
+    and readings.are_tones_of(job.tones, rows)
 }
 
 pub spec fn hertz(centihertz: Int) -> [u8] { fixed_point_text(centihertz, 2) }
@@ -61,6 +63,8 @@ pub spec fn lists_moves(lines: [List<Text>], rows: [Row], job: Job, targets: [Ta
         is_instruction(line, job, row, targets[i])
           and if rules.is_moved_for_scale(job, targets, i) {
             has_note(line, "keeps the scale")
+          } else if rules.is_moved_for_tone(job, targets, i) {
+            has_note(line, "matches its tone")
           } else {
             has_note(line, "")
           }
@@ -81,20 +85,20 @@ pub spec fn lines_for(lines: [List<Text>], row: Row) -> Int {
   lines.count(line => names_pair(line, row))
 }
 
-// Rules 4 and 8: each pair that stays uneven is listed once, with a reason that's true.
-pub spec fn lists_uneven(lines: [List<Text>], rows: [Row], job: Job, targets: [Target]) -> Bool {
+// Rules 4 and 8: each pair that isn't in tune is listed once, with a reason that's true.
+pub spec fn lists_left_out(lines: [List<Text>], rows: [Row], job: Job, targets: [Target]) -> Bool {
   rows.size == targets.size
-    and (every i, row in rows {
-      lines_for(lines, row) == once_if(not job.limits.beats.is_even(targets[i]))
-    })
+    and (every i, row in rows { lines_for(lines, row) == once_if(not targets[i].is_in_tune) })
     and every line in lines {
       any i, row in rows {
         describes(line, row)
-          and if rules.is_fixable(job, row.pair) {
+          and if not rules.is_fixable(job, row.pair) {
+            has_note(line, "its keys may not move far enough")
+          } else if not rules.is_matchable(job, targets, i) {
+            has_note(line, "it can't be matched to its tone")
+          } else {
             has_note(line, "fixing it as well would bend the scale too far")
               and rules.is_held_by_scale(job, targets, i)
-          } else {
-            has_note(line, "its keys may not move far enough")
           }
       }
     }
@@ -104,7 +108,9 @@ pub spec fn lists_even(lines: [List<Text>], rows: [Row], job: Job, targets: [Tar
   rows.size == targets.size
     and (every i, row in rows {
       lines_for(lines, row) == once_if(
-        job.limits.beats.is_even(targets[i]) and rules.is_untouched(row.pair, targets[i])
+        targets[i].is_in_tune
+          and job.limits.beats.is_even(targets[i])
+          and rules.is_untouched(row.pair, targets[i])
       )
     })
     and every line in lines {

@@ -22,7 +22,7 @@ spec fn ends_instruction(line: [Text], entry: Entry) -> Bool {
   after = sheet_rules.hertz(entry.target.high - entry.target.low)
   line.size == 10
     and line[8].bytes == before + " -> ".bytes + after
-    and line[9] == if entry.verdict is :moved_for_scale { "keeps the scale" } else { "" }
+    and line[9] == why_filed(entry.verdict)
 }
 
 spec fn lists_moves_up_to(lines: [List<Text>], job: Job, entries: [Entry], done: Int) -> Bool {
