@@ -1,4 +1,4 @@
-// gamelan-tune FILE --beat HZ --max-move CENTS --leeway CENTS [--tolerance HZ]
+// gamelan-tune FILE --beat HZ --max-move CENTS --leeway CENTS [--tolerance HZ] [--unison HZ]
 import cli
 import io
 import system
@@ -12,6 +12,7 @@ import ./sheet
 
 type BeatRate = Hertz where 0 < it <= 20_000, "must be above 0 and at most 20000"
 type Tolerance = Hertz where 0 <= it, "can't be negative"
+type Unison = Hertz where 0 <= it <= 20_000, "must be from 0 to 20000"
 type Cents = Decimal(2) where 0 <= it <= 1200, "must be from 0 to 1200"
 
 // Says which keys to raise or lower so that paired instruments beat evenly, with the least filing.
@@ -21,6 +22,7 @@ data Options {
   max_move: Cents,           // how far any key may safely move, up or down
   leeway: Cents,             // how much any interval of the scale may change
   tolerance: Tolerance = 0,  // how far a beat may be from --beat and still count as even
+  unison: Unison?,           // how far apart keys of one tone may be; needs a tone column
 } where tolerance < beat, "--tolerance must be less than --beat, to keep the low partner lower"
 
 Options is cli.Cli {
@@ -28,7 +30,8 @@ Options is cli.Cli {
   beat as "--beat HZ",
   max_move as "--max-move CENTS",
   leeway as "--leeway CENTS",
-  tolerance as "--tolerance HZ"
+  tolerance as "--tolerance HZ",
+  unison as "--unison HZ"
 }
 
 // The options are in hundredths of a hertz or of a cent, and the limits on cents are in millionths.
@@ -37,6 +40,7 @@ spec fn are_as_typed(limits: Limits, options: Options) -> Bool {
     and limits.beats.fastest == options.beat.units + options.tolerance.units
     and limits.max_move == options.max_move.units * 10_000
     and limits.leeway == options.leeway.units * 10_000
+    and limits.unison == options.unison?.units
 }
 
 // The text is the sheet for the file and the limits that the tuner gave, and all its cents passed
@@ -45,16 +49,17 @@ spec fn are_as_typed(limits: Limits, options: Options) -> Bool {
 spec fn is_sheet_for(text: [u8], options: Options) -> Bool {
   any sheet.compose(rows, job, _) returned composed {
     text == composed.text().bytes
-      and were_read_from(rows, options.file)
+      and were_read_from(rows, options)
       and are_as_typed(job.limits, options)
       and job.ruler.is_confirmed()
   }
 }
 
-spec fn were_read_from(rows: [readings.Row], file: cli.File) -> Bool {
+spec fn were_read_from(rows: [readings.Row], options: Options) -> Bool {
   any io.read_text(path, _) returned contents {
-    path == file.path()
-      and any readings.parse(parsed) returned found { parsed == contents and found == rows }
+    path == options.file.path() and any readings.parse(parsed, with_tones) returned found {
+      parsed == contents and with_tones == (options.unison is not none) and found == rows
+    }
   }
 }
 
@@ -65,10 +70,11 @@ fn Options.limits(self) -> Limits {
     beats: Beats { slowest: (@beat - @tolerance).units, fastest: (@beat + @tolerance).units },
     max_move: @max_move.units * (cents.cent / 100),
     leeway: @leeway.units * (cents.cent / 100),
+    unison: @unison?.units,
   }
 }
 
-// Prints the sheet, and returns whether every pair will be even.
+// Prints the sheet, and returns whether every pair will be in tune.
 fn advise(options: Options) -> Bool {
   claim before io.write_stdout(text) { is_sheet_for(text, options) }
   claim if succeeds {
@@ -77,7 +83,7 @@ fn advise(options: Options) -> Bool {
     }
   }
 
-  rows = readings.parse(io.read_text(options.file.path()))
+  rows = readings.parse(io.read_text(options.file.path()), options.unison is not none)
   job = Job(rows.map(row => row.pair), readings.tone_numbers(rows), options.limits())
   targets = search.best_targets(job)
   io.write_stdout(sheet.compose(rows, job, targets).text())
@@ -100,14 +106,14 @@ fn main() -> u8 {
   // Good options always lead to advice, and the exit code follows it.
   claim cli.read<Options>(_, _, _, _, _) called
   claim after cli.read<Options>(_, _, _, _, _) returned _ { advise called }
-  claim every advise(_) returned is_even {
-    result == if is_even { 0 } else { 1 }
+  claim every advise(_) returned is_in_tune {
+    result == if is_in_tune { 0 } else { 1 }
   }
 
   claim if advise failed _ { result == 2 }
 
   options = cli.read<Options>("gamelan-tune") catch e { return cli.report(e) }
-  is_all_even = advise(options) catch e {
+  is_all_in_tune = advise(options) catch e {
     return match e {
       io.Error(problem) => report_error("{problem}")
       readings.BadReadings(problem) => report_error(problem.message)
@@ -116,5 +122,5 @@ fn main() -> u8 {
     }
   }
 
-  if is_all_even { 0 } else { 1 }
+  if is_all_in_tune { 0 } else { 1 }
 }

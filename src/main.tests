@@ -64,6 +64,9 @@ test "a limit that's missing or out of range is refused by name" with scenarios 
     ("--beat 7 --max-move 20 --leeway 4.999", "--leeway"),
     ("--beat 7 --max-move 20 --leeway 5 --tolerance 7", "--tolerance"),
     ("--beat 7 --max-move 20 --leeway 5 --tolerance=-1", "--tolerance"),
+    ("--beat 7 --max-move 20 --leeway 5 --unison=-0.01", "--unison"),
+    ("--beat 7 --max-move 20 --leeway 5 --unison 20000.01", "--unison"),
+    ("--beat 7 --max-move 20 --leeway 5 --unison 0.005", "--unison"),
   ]
   with_tool(
     () => for (options, name) in cases {
@@ -96,4 +99,256 @@ test "there's no sheet if glibc's answers fail their check"
   Libm.exp2.answer_next([])
   expect main() == 2 and Stdout.out == ""
   expect Log.lines.any(line => line.contains("log2 and exp2 disagree"))
+}
+
+fn expect_sheet(options: Str, file: Str, exit_code: u8, stdout: Str) {
+  with_tool(() => {
+    write_file("set.csv", file)
+    expect run_command("set.csv --beat 7 --max-move 20 {options}")
+      == CommandResult { exit_code, stdout }
+  })
+}
+
+test "a tone's pairs are matched however it's spelled, and blank tones stand alone" with scenarios {
+  file = """
+    instrument,key,low_hz,high_hz,tone
+    jublag,2 dong,297.40,305.00,Dong 2
+    jublag,3 deng,330.00,337.00,deng 2
+    pemade,1 dong,298.60,305.60,dong  2
+    pemade,3 dung,412.20,419.20,
+    pemade,4 dang,438.60,445.10,
+    """
+  expected = """
+    BENCH SHEET
+    Beat wanted: 7.00 Hz
+    A key may move 20.00 cents, and an interval may change 10.00.
+    Keys of one tone may differ by 0.50 Hz.
+
+    TO FILE (raise at the ends, lower under the middle)
+    Instrument  Key     Partner  Do     From Hz   To Hz  Cents  Grams       Beat Hz
+    jublag      2 dong  low      RAISE   297.40  298.00  +3.48  1.018  7.60 -> 7.00
+    pemade      1 dong  low      LOWER   298.60  298.50  -0.57  0.112  7.00 -> 7.00  matches its tone
+    pemade      1 dong  high     LOWER   305.60  305.50  -0.56  0.107  7.00 -> 7.00  matches its tone
+    pemade      4 dang  low      LOWER   438.60  438.10  -1.97  0.260  6.50 -> 7.00
+
+    ALREADY EVEN: LEAVE ALONE
+    Instrument  Key     Low Hz  High Hz  Beat Hz
+    jublag      3 deng  330.00   337.00     7.00
+    pemade      3 dung  412.20   419.20     7.00
+
+    SHARED TONES AFTER FILING
+    Tone    In tune            Low Hz           High Hz
+    Dong 2   2 of 2  298.00 to 298.50  305.00 to 305.50
+
+    Pairs that will beat evenly and match: 5 of 5
+    Bronze to file off: about 1.497 g
+    Largest change to an interval: 5.46 cents
+
+    """
+  expect_sheet("--leeway 10 --unison 0.5", file, 0, expected)
+}
+
+test "high keys have to match as well as low ones" with scenarios {
+  file = """
+    instrument,key,low_hz,high_hz,tone
+    ugal,5 ding,278.00,285.00,ding 2
+    ugal,6 dong,300.00,306.80,dong 2
+    jublag,1 ding,278.30,285.30,ding 2
+    jublag,2 dong,300.10,307.30,dong 2
+    """
+  expected = """
+    BENCH SHEET
+    Beat wanted: 6.75 to 7.25 Hz
+    A key may move 20.00 cents, and an interval may change 10.00.
+    Keys of one tone may differ by 0.30 Hz.
+
+    TO FILE (raise at the ends, lower under the middle)
+    Instrument  Key     Partner  Do     From Hz   To Hz  Cents  Grams       Beat Hz
+    jublag      2 dong  high     LOWER   307.30  307.10  -1.12  0.212  7.20 -> 7.00  matches its tone
+
+    ALREADY EVEN: LEAVE ALONE
+    Instrument  Key     Low Hz  High Hz  Beat Hz
+    ugal        5 ding  278.00   285.00     7.00
+    ugal        6 dong  300.00   306.80     6.80
+    jublag      1 ding  278.30   285.30     7.00
+
+    SHARED TONES AFTER FILING
+    Tone    In tune            Low Hz           High Hz
+    ding 2   2 of 2  278.00 to 278.30  285.00 to 285.30
+    dong 2   2 of 2  300.00 to 300.10  306.80 to 307.10
+
+    Pairs that will beat evenly and match: 4 of 4
+    Bronze to file off: about 0.212 g
+    Largest change to an interval: 1.12 cents
+
+    """
+  expect_sheet("--leeway 10 --tolerance 0.25 --unison 0.3", file, 0, expected)
+}
+
+test "a pair that can't match its tone is left alone, even if it's even" with scenarios {
+  file = """
+    instrument,key,low_hz,high_hz,tone
+    jegogan,2 dong,148.50,150.90,dong 1
+    ugal,1 dong,148.00,160.00,dong 1
+    ugal,6 dong,310.00,317.00,dong 2
+    jublag,2 dong,300.00,307.00,dong 2
+    penyacah,2 dong,625.00,631.00,dong 3
+    pemade A,6 dong,596.70,603.70,dong 3
+    pemade B,6 dong,597.50,604.50,dong 3
+    kantilan,1 dong,598.50,604.90,dong 3
+    """
+  expected = """
+    BENCH SHEET
+    Beat wanted: 7.00 Hz
+    A key may move 20.00 cents, and an interval may change 10.00.
+    Keys of one tone may differ by 0.00 Hz.
+
+    TO FILE (raise at the ends, lower under the middle)
+    Instrument  Key     Partner  Do     From Hz   To Hz  Cents  Grams       Beat Hz
+    pemade A    6 dong  low      RAISE   596.70  597.50  +2.31  0.337  7.00 -> 7.00  matches its tone
+    pemade A    6 dong  high     RAISE   603.70  604.50  +2.29  0.329  7.00 -> 7.00  matches its tone
+    kantilan    1 dong  low      LOWER   598.50  597.50  -2.89  0.279  6.40 -> 7.00
+    kantilan    1 dong  high     LOWER   604.90  604.50  -1.14  0.109  6.40 -> 7.00
+
+    CAN'T BE FIXED WITHIN YOUR LIMITS: LEAVE ALONE
+    Instrument  Key     Low Hz  High Hz  Beat Hz
+    jegogan     2 dong  148.50   150.90     2.40  its keys may not move far enough
+    ugal        1 dong  148.00   160.00    12.00  its keys may not move far enough
+    jublag      2 dong  300.00   307.00     7.00  it can't be matched to its tone
+    penyacah    2 dong  625.00   631.00     6.00  it can't be matched to its tone
+
+    ALREADY EVEN: LEAVE ALONE
+    Instrument  Key     Low Hz  High Hz  Beat Hz
+    ugal        6 dong  310.00   317.00     7.00
+    pemade B    6 dong  597.50   604.50     7.00
+
+    SHARED TONES AFTER FILING
+    Tone    In tune            Low Hz           High Hz
+    dong 1   0 of 2                 -                 -
+    dong 2   1 of 2  310.00 to 310.00  317.00 to 317.00
+    dong 3   3 of 4  597.50 to 597.50  604.50 to 604.50
+
+    Pairs that will beat evenly and match: 4 of 8
+    Bronze to file off: about 1.055 g
+    Largest change to an interval: 5.21 cents
+
+    """
+  expect_sheet("--leeway 10 --unison 0", file, 1, expected)
+}
+
+test "a pair isn't matched if that would bend the scale" with scenarios {
+  file = """
+    instrument,key,low_hz,high_hz,tone
+    ugal,6 dong,303.00,310.00,dong 2
+    jublag,2 dong,300.00,307.00,dong 2
+    pemade,1 dong,300.20,307.40,dong 2
+    """
+  expected = """
+    BENCH SHEET
+    Beat wanted: 7.00 Hz
+    A key may move 20.00 cents, and an interval may change 5.00.
+    Keys of one tone may differ by 0.50 Hz.
+
+    TO FILE (raise at the ends, lower under the middle)
+    Instrument  Key     Partner  Do     From Hz   To Hz  Cents  Grams       Beat Hz
+    pemade      1 dong  high     LOWER   307.40  307.20  -1.12  0.212  7.20 -> 7.00
+
+    CAN'T BE FIXED WITHIN YOUR LIMITS: LEAVE ALONE
+    Instrument  Key     Low Hz  High Hz  Beat Hz
+    ugal        6 dong  303.00   310.00     7.00  fixing it as well would bend the scale too far
+
+    ALREADY EVEN: LEAVE ALONE
+    Instrument  Key     Low Hz  High Hz  Beat Hz
+    jublag      2 dong  300.00   307.00     7.00
+
+    SHARED TONES AFTER FILING
+    Tone    In tune            Low Hz           High Hz
+    dong 2   2 of 3  300.00 to 300.20  307.00 to 307.20
+
+    Pairs that will beat evenly and match: 2 of 3
+    Bronze to file off: about 0.212 g
+    Largest change to an interval: 1.12 cents
+
+    """
+  expect_sheet("--leeway 5 --unison 0.5", file, 1, expected)
+}
+
+test "the scale's mark comes before the tone's" with scenarios {
+  file = """
+    instrument,key,low_hz,high_hz,tone
+    jegogan,2 dong,150.00,156.20,dong 1
+    pemade,6 dong,600.00,607.00,dong 3
+    kantilan,1 dong,600.60,607.60,dong 3
+    """
+  expected = """
+    BENCH SHEET
+    Beat wanted: 6.75 to 7.25 Hz
+    A key may move 20.00 cents, and an interval may change 3.00.
+    Keys of one tone may differ by 0.50 Hz.
+
+    TO FILE (raise at the ends, lower under the middle)
+    Instrument  Key     Partner  Do     From Hz   To Hz  Cents  Grams       Beat Hz
+    jegogan     2 dong  low      LOWER   150.00  149.70  -3.46  1.333  6.20 -> 6.75
+    jegogan     2 dong  high     RAISE   156.20  156.45  +2.76  1.537  6.20 -> 6.75
+    pemade      6 dong  low      LOWER   600.00  599.83  -0.49  0.047  7.00 -> 7.19  keeps the scale
+    pemade      6 dong  high     RAISE   607.00  607.02  +0.05  0.008  7.00 -> 7.19  keeps the scale
+    kantilan    1 dong  low      LOWER   600.60  600.33  -0.77  0.075  7.00 -> 7.19  keeps the scale
+    kantilan    1 dong  high     LOWER   607.60  607.52  -0.22  0.022  7.00 -> 7.19  keeps the scale
+
+    SHARED TONES AFTER FILING
+    Tone    In tune            Low Hz           High Hz
+    dong 3   2 of 2  599.83 to 600.33  607.02 to 607.52
+
+    Pairs that will beat evenly and match: 3 of 3
+    Bronze to file off: about 3.022 g
+    Largest change to an interval: 2.99 cents
+
+    """
+  expect_sheet("--leeway 3 --tolerance 0.25 --unison 0.5", file, 0, expected)
+}
+
+test "without --unison, the tone column is ignored" with scenarios {
+  file = """
+    instrument,key,low_hz,high_hz,tone
+    pemade,1 dong,298.60,305.60,dong
+    pemade,6 dong,596.70,603.70,dong
+    jublag,2 dong,297.40,305.00,dong
+    """
+  expected = """
+    BENCH SHEET
+    Beat wanted: 7.00 Hz
+    A key may move 20.00 cents, and an interval may change 10.00.
+
+    TO FILE (raise at the ends, lower under the middle)
+    Instrument  Key     Partner  Do     From Hz   To Hz  Cents  Grams       Beat Hz
+    jublag      2 dong  high     LOWER   305.00  304.40  -3.40  0.645  7.60 -> 7.00
+
+    ALREADY EVEN: LEAVE ALONE
+    Instrument  Key     Low Hz  High Hz  Beat Hz
+    pemade      1 dong  298.60   305.60     7.00
+    pemade      6 dong  596.70   603.70     7.00
+
+    Pairs that will beat evenly: 3 of 3
+    Bronze to file off: about 0.645 g
+    Largest change to an interval: 3.40 cents
+
+    """
+  expect_sheet("--leeway 10", file, 0, expected)
+}
+
+test "--unison refuses a file with no tone column, or a tone twice on one instrument"
+    with scenarios {
+  repeated = """
+    instrument,key,low_hz,high_hz,tone
+    pemade,1 dong,298.6,305.6,dong
+    jublag,2 dong,297.4,305,dong
+    Pemade,6 dong,596.7,603.7,DONG
+    """
+  with_tool(() => {
+    write_file("repeated", repeated)
+    for (file, complaint) in [("in", "tone"), ("repeated", "line 4")] {
+      result = run_command("{file} --beat 7 --max-move 20 --leeway 10 --unison 0.5")
+      expect result.exit_code == 2 and result.stdout == "" and result.stderr.contains(complaint)
+    }
+  })
 }

@@ -24,6 +24,7 @@ pub data Sheet {
   to_file: List<List<Text>>,
   left_out: List<List<Text>>,
   already_even: List<List<Text>>,
+  shared_tones: List<List<Text>>,
   summary: Text,
 }
 
@@ -38,12 +39,17 @@ fn heading(limits: Limits) -> Text {
   beats = limits.beats
   var rate = hertz(beats.slowest)
   if beats.fastest != beats.slowest { rate += " to {hertz(beats.fastest)}" }
-  """
+  var text = """
     BENCH SHEET
     Beat wanted: {rate} Hz
     A key may move {in_cents(limits.max_move)} cents, and an interval may change {in_cents(limits.leeway)}.
 
     """
+  if limits.unison is some(unison) {
+    text += "Keys of one tone may differ by {hertz(unison)} Hz.\n"
+  }
+
+  text
 }
 
 table why_filed(verdict: Verdict) -> Text {
@@ -137,14 +143,41 @@ table why_left_alone(verdict: Verdict) -> Text? {
   :moved_for_scale or :moved_for_tone => none
 }
 
+fn pitch_range(pitches: [Centihertz]) -> Text {
+  if pitches.min() is some(lowest) and pitches.max() is some(highest) {
+    "{hertz(lowest)} to {hertz(highest)}"
+  } else {
+    "-"
+  }
+}
+
+fn shared_tones(rows: [Row], job: Job, targets: [Target]) -> List<List<Text>> {
+  var lines = List<List<Text>>()
+  for i, row in rows {
+    group = job.group_of(i)
+    if row.tone is some(tone) and group.size > 1 and group[0] == i {
+      in_tune = group.map(index => targets[index]).filter(target => target.is_in_tune)
+      lines.push([
+        tone.spelling,
+        "{in_tune.size} of {group.size}",
+        pitch_range(in_tune.map(target => target.low)),
+        pitch_range(in_tune.map(target => target.high)),
+      ])
+    }
+  }
+
+  lines
+}
+
 fn summary(job: Job, entries: [Entry], targets: [Target]) -> Text {
   in_tune = targets.count(target => target.is_in_tune)
+  aim = if job.limits.unison is none { "beat evenly" } else { "beat evenly and match" }
   var nanograms = 0.0
   for entry in entries { nanograms += F64(filing_for(entry.row.pair, entry.target)) }
   (low_change, high_change) = search.interval_changes(job, targets)
   """
 
-    Pairs that will beat evenly: {in_tune} of {entries.size}
+    Pairs that will {aim}: {in_tune} of {entries.size}
     Bronze to file off: about {grams(nanograms)} g
     Largest change to an interval: {in_cents(max(low_change, high_change))} cents
 
@@ -189,6 +222,7 @@ pub fn compose(rows: [Row], job: Job, targets: [Target]) -> Sheet {
     already_even: pairs_noted(entries, entry => {
       if entry.verdict is :already_even { "" } else { none }
     }),
+    shared_tones: shared_tones(rows, job, targets),
     summary: summary(job, entries, targets),
   }
 }
@@ -213,6 +247,13 @@ const pair_columns: List<(Text, unicode.Align)> = [
   ("Beat Hz", :right),
 ]
 
+const tone_columns: List<(Text, unicode.Align)> = [
+  ("Tone", :left),
+  ("In tune", :right),
+  ("Low Hz", :right),
+  ("High Hz", :right),
+]
+
 // A titled table, or nothing if it has no rows.
 fn section(title: Str, columns: [(Text, unicode.Align)], rows: [List<Text>]) -> Text {
   if rows.is_empty() { return "" }
@@ -227,5 +268,6 @@ pub fn Sheet.text(self) -> Text {
     + section("TO FILE (raise at the ends, lower under the middle)", key_columns, @to_file)
     + section("CAN'T BE FIXED WITHIN YOUR LIMITS: LEAVE ALONE", pair_columns, @left_out)
     + section("ALREADY EVEN: LEAVE ALONE", pair_columns, @already_even)
+    + section("SHARED TONES AFTER FILING", tone_columns, @shared_tones)
     + @summary
 }
