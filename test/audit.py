@@ -8,6 +8,7 @@ import subprocess
 
 SLACK = 1e-5  # in cents, for the program's rounding to millionths
 PATIENCE = 20  # in seconds, for runs that take about one at most
+PATIENCE_WITH_TONES = 10  # what the tuner was promised for 65 pairs
 
 seen = set()  # the reasons and marks that have been audited
 
@@ -38,6 +39,10 @@ def interval_change(pairs, tuned):
     return max(max(shifts) - min(shifts) for shifts in sides)
 
 
+def gap(a, b):
+    return max(abs(a[0] - b[0]), abs(a[1] - b[1]))
+
+
 def is_in_reach(pair, slowest, fastest, max_move):
     ratio = 2 ** (max_move / 1200)
     low, high = pair
@@ -46,25 +51,64 @@ def is_in_reach(pair, slowest, fastest, max_move):
     return narrowest <= fastest and widest >= slowest
 
 
-def audit_reasons(sheet, pairs, tuned, slowest, fastest, max_move, leeway):
+def can_match(pairs, slowest, fastest, max_move, unison):
+    """Starts each key as low as is safe, and raises it only as far as the other keys force it."""
+    ratio = 2 ** (max_move / 1200)
+    tuned = [(math.ceil(low / ratio), math.ceil(high / ratio)) for low, high in pairs]
+    while all(new[side] <= old[side] * ratio for old, new in zip(pairs, tuned) for side in (0, 1)):
+        top_low, top_high = map(max, zip(*tuned))
+        raised = [
+            (max(low, high - fastest, top_low - unison), max(high, low + slowest, top_high - unison))
+            for low, high in tuned
+        ]
+        if raised == tuned:
+            return True
+        tuned = raised
+    return False
+
+
+def audit_reasons(sheet, pairs, tuned, peers, slowest, fastest, max_move, leeway, unison):
+    """`peers` has, for each pair, the other pairs of its tone that are in tune."""
     for _, key, *_, reason in rows_under(sheet, "CAN'T BE FIXED"):
-        if is_in_reach(pairs[int(key)], slowest, fastest, max_move):
-            assert reason == "fixing it as well would bend the scale too far"
-        else:
+        together = [pairs[i] for i in [int(key), *peers[int(key)]]]
+        if not is_in_reach(pairs[int(key)], slowest, fastest, max_move):
             assert reason == "its keys may not move far enough"
+        elif not can_match(together, slowest, fastest, max_move, unison):
+            assert reason == "it can't be matched to its tone"
+        else:
+            assert reason == "fixing it as well would bend the scale too far"
         seen.add(reason)
 
     for row in rows_under(sheet, "TO FILE"):
         key, marks = int(row[1]), row[9:]
         low, high = pairs[key]
-        assert marks == (["keeps the scale"] if slowest <= high - low <= fastest else [])
-        if marks:
-            spared = [*tuned[:key], pairs[key], *tuned[key + 1 :]]
+        spared = [*tuned[:key], pairs[key], *tuned[key + 1 :]]
+        if not slowest <= high - low <= fastest:
+            assert marks == []
+        elif marks == ["keeps the scale"]:
             assert interval_change(pairs, spared) > leeway - SLACK
+        else:
+            assert marks == ["matches its tone"]
+            assert interval_change(pairs, spared) <= leeway + SLACK
+            assert any(gap(pairs[key], tuned[peer]) > unison for peer in peers[key])
         seen.update(marks)
 
     crossed = [int(row[1]) for row in rows_under(sheet, "MEASURE AGAIN")]
     assert crossed == [key for key, (low, high) in enumerate(pairs) if low > high]
+
+
+def pitch_range(pitches):
+    return f"{min(pitches) / 100:.2f} to {max(pitches) / 100:.2f}" if pitches else "-"
+
+
+def audit_shared_tones(sheet, groups, tuned, unfixable):
+    expected = []
+    for tone, keys in groups.items():
+        in_tune = [tuned[key] for key in keys if key not in unfixable]
+        ranges = [pitch_range([pair[side] for pair in in_tune]) for side in (0, 1)]
+        if len(keys) > 1:
+            expected.append([tone, f"{len(in_tune)} of {len(keys)}", *ranges])
+    assert rows_under(sheet, "SHARED TONES") == expected
 
 
 def audit_summary(sheet, pairs, tuned, even_count):
@@ -80,18 +124,21 @@ def is_near_in_grams(printed, exact):
     return abs(float(printed) - exact) <= 0.0005 + exact / 2500
 
 
-def audit(pairs, beat, tolerance, max_move, leeway):
+def audit(pairs, beat, tolerance, max_move, leeway, unison=None, tones=None):
     """`pairs` has each pair's low and high pitch in centihertz."""
+    tones = tones or [""] * len(pairs)
     with open("in.csv", "w") as file:
-        file.write("instrument,key,low_hz,high_hz\n")
+        file.write("instrument,key,low_hz,high_hz,tone\n")
         for key, (low, high) in enumerate(pairs):
-            file.write(f"pemade,{key},{low / 100:.2f},{high / 100:.2f}\n")
+            file.write(f"pemade {key},{key},{low / 100:.2f},{high / 100:.2f},{tones[key]}\n")
     options = f"--beat {beat} --tolerance {tolerance} --max-move {max_move} --leeway {leeway}"
+    if unison is not None:
+        options += f" --unison {unison}"
     run = subprocess.run(
         [os.environ["PROGRAM"], "in.csv", *options.split()],
         capture_output=True,
         text=True,
-        timeout=PATIENCE,
+        timeout=PATIENCE if unison is None else PATIENCE_WITH_TONES,
     )
     assert run.stderr == "", run.stderr
 
@@ -117,11 +164,27 @@ def audit(pairs, beat, tolerance, max_move, leeway):
     assert sorted([*filed, *unfixable, *even]) == list(range(len(pairs)))
     for key, (low, high) in enumerate(tuned):
         is_even = abs(high - low - centihertz(beat)) <= centihertz(tolerance)
-        assert is_even == (key not in unfixable)
+        if key not in unfixable:
+            assert is_even
+        elif not tones[key]:
+            assert not is_even
     assert run.returncode == (1 if unfixable else 0)
 
+    groups = {}
+    for key, tone in enumerate(tones):
+        if tone:
+            groups.setdefault(tone, []).append(key)
+    peers = [
+        [peer for peer in groups.get(tone, []) if peer != key and peer not in unfixable]
+        for key, tone in enumerate(tones)
+    ]
+    widest_gap = centihertz(unison or 0)
+    for key in [*filed, *even]:
+        assert all(gap(tuned[key], tuned[peer]) <= widest_gap for peer in peers[key])
+    audit_shared_tones(run.stdout, groups, tuned, unfixable)
+
     slowest, fastest = (centihertz(beat) + sign * centihertz(tolerance) for sign in (-1, 1))
-    audit_reasons(run.stdout, pairs, tuned, slowest, fastest, max_move, leeway)
+    audit_reasons(run.stdout, pairs, tuned, peers, slowest, fastest, max_move, leeway, widest_gap)
     audit_summary(run.stdout, pairs, tuned, len(pairs) - len(unfixable))
     return len(unfixable)
 
@@ -174,4 +237,38 @@ for _ in range(150):
         leeway=rng.choice([0, 0.01, 0.1]),
     )
 
-assert len(seen) == 3, f"both reasons and the mark should have come up, but only saw {seen}"
+# The steps of the scale that eight instruments play. That's 65 pairs, with up to six on a tone.
+COMPASSES = [(0, 5), (5, 5), (10, 5), (1, 10), (6, 10), (6, 10), (10, 10), (11, 10)]
+STEPS = [step for first, size in COMPASSES for step in range(first, first + size)]
+TONES = [f"tone {step}" for step in STEPS]
+
+
+def pair_near(step, scatter, drift):
+    above_lowest = step // 5 * 1200 + [0, 120, 300, 690, 800][step % 5]
+    low = round(13_850 * 2 ** ((above_lowest + rng.uniform(-scatter, scatter)) / 1200))
+    return low, low + 700 + rng.choice([0, rng.randint(-drift, drift)])
+
+
+for _ in range(100):
+    scatter, drift = rng.choice([2, 8, 15, 40]), rng.choice([30, 150, 500])
+    audit(
+        [pair_near(step, scatter, drift) for step in STEPS],
+        beat=7,
+        tolerance=rng.choice([0, 0.25, 1]),
+        max_move=rng.choice([20, 30]),
+        leeway=rng.choice([3, 5, 10, 20]),
+        unison=rng.choice([0, 0.3, 0.5, 2]),
+        tones=[tone if rng.random() < 0.95 else "" for tone in TONES],
+    )
+
+# Far more pairs than any gamelan has, in all or on one tone, and then the ends of every range.
+many = [pair_near(step, 5, 100) for step in STEPS * 16]
+many_tones = [f"{tone} of set {number}" for number in range(16) for tone in TONES]
+audit(many, beat=7, tolerance=0, max_move=20, leeway=10, unison=0.5, tones=many_tones)
+crowd = [pair_near(10, 15, 100) for _ in range(40)]
+audit(crowd, beat=7, tolerance=0.25, max_move=20, leeway=10, unison=0.5, tones=["ding"] * 40)
+for unison in (0, 20_000):
+    audit(extremes, 7, 0, 1200, 1200, unison, ["ding"] * 4)
+    audit(extremes, 20_000, 19_999.99, 1200, 1200, unison, ["ding"] * 4)
+
+assert len(seen) == 5, f"every reason and mark should have come up, but only saw {seen}"
