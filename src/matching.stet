@@ -135,7 +135,7 @@ fn Tone.settle(self, choice: Choice) -> List<Target> {
 }
 
 // The most pairs in tune come first, then the least filing, and then the earliest pairs.
-fn Tone.prefers(self, targets: [Target], rival: [Target]) -> Bool {
+pub fn Tone.prefers(self, targets: [Target], rival: [Target]) -> Bool {
   require targets.size == rival.size == @members.size
 
   score = (targets.count(target => not target.is_in_tune), @filing(targets))

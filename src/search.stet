@@ -10,6 +10,7 @@
 // the best plan so far.
 import ./beating { Target, as_measured, cheapest, filing_for }
 import ./cents { Microcents }
+import ./clusters
 import ./job { Job }
 import ./matching { Member, Tone }
 import ./readings { Pair }
@@ -112,7 +113,7 @@ fn draft_tone(job: Job, tone: Int, bands: Bands, edit targets: List<Target>) -> 
     return true
   }
 
-  tuned = tone_within(job, group, bands).best_targets()
+  tuned = clusters.best_targets(job, tone_within(job, group, bands))
   for k, index in group { targets[index] = tuned[k] }
   bands.can_leave_alone() or tuned.all(target => target.is_in_tune)
 }

@@ -261,6 +261,15 @@ for _ in range(100):
         tones=[tone if rng.random() < 0.95 else "" for tone in TONES],
     )
 
+# Some tones have a pair that's a hair too sharp for the leeway to let it match.
+for leeway, tolerance, unison in [(3, 1, 0), (10, 1, 2), (20, 0.25, 0), (20, 0.5, 1)]:
+    near_misses = [pair_near(step, 0, 0) for step in STEPS]
+    for key in map(STEPS.index, range(10, 20)):
+        near_misses[key] = tuple(
+            math.ceil((pitch + 100 * unison) * 2 ** (leeway / 1200)) + 1 for pitch in near_misses[key]
+        )
+    audit(near_misses, 7, tolerance, 25, leeway, unison, TONES)
+
 # Far more pairs than any gamelan has, in all or on one tone, and then the ends of every range.
 many = [pair_near(step, 5, 100) for step in STEPS * 16]
 many_tones = [f"{tone} of set {number}" for number in range(16) for tone in TONES]

@@ -1,0 +1,92 @@
+// Keeps a tone's draft from counting on pairs that the leeway will never let match.
+//
+// The interval between two keys of one tone is part of the scale, so they can only be brought
+// together by the leeway. If they miss by a hair, the search wouldn't find that out until its bands
+// were within a hair of the leeway, and it would have to do so for every place that they can be. So
+// a tone is tuned one cluster at a time, of pairs that were measured near enough to each other.
+import ./beating { Target, as_measured }
+import ./job { Job }
+import ./matching { Member, Tone }
+import ./ruler { Reading, Span }
+
+// A key, and the pitches that it may take.
+data Key { measured: Reading, pitches: Span }
+
+// Whether `flat` can come within a unison of `sharp`, and not narrow their interval too far.
+fn can_meet(job: Job, flat: Key, sharp: Key) -> Bool {
+  unison = job.limits.widest_gap()
+  if sharp.pitches.end <= sharp.pitches.start { return false }
+  for pitch in max(flat.pitches.start, sharp.pitches.start - unison)..flat.pitches.end {
+    furthest = min(pitch + unison, sharp.pitches.end - 1)
+    narrowing = job.ruler.shift(flat.measured, pitch) - job.ruler.shift(sharp.measured, furthest)
+    if narrowing <= job.limits.widest_change() { return true }
+  }
+
+  false
+}
+
+// The readings from this key's up to the sharpest that it can meet.
+fn cluster_from(job: Job, flattest: Key, keys: [Key]) -> Span {
+  var top = flattest.measured
+  for key in keys {
+    if key.measured > top and can_meet(job, flattest, key) { top = key.measured }
+  }
+
+  Span { start: flattest.measured, end: top + 1 }
+}
+
+fn is_inside(inner: Span, outer: Span) -> Bool {
+  outer.start <= inner.start and inner.end <= outer.end
+}
+
+// Keys that can all meet have their readings in one of these spans.
+fn clusters(job: Job, keys: [Key]) -> List<Span> {
+  var spans = List<Span>()
+  for key in keys {
+    cluster = cluster_from(job, key, keys)
+    if spans.any(span => is_inside(cluster, span)) { continue }
+    spans.retain(span => not is_inside(span, cluster))
+    spans.push(cluster)
+  }
+
+  spans
+}
+
+fn was_measured_in(member: Member, lows: Span, highs: Span) -> Bool {
+  lows.has(member.pair.low) and highs.has(member.pair.high)
+}
+
+// Gives the members that were measured outside these spans no pitches, so that they're left out.
+fn limited_to(tone: Tone, lows: Span, highs: Span) -> Tone {
+  nowhere = Span { start: 0, end: 0 }
+  members = tone.members.map(member => {
+    if was_measured_in(member, lows, highs) {
+      member
+    } else {
+      Member { pair: member.pair, lows: nowhere, highs: nowhere }
+    }
+  })
+
+  Tone { members, beats: tone.beats, unison: tone.unison }
+}
+
+// Replaces `best` if the members that were measured in these spans can do better.
+fn try_cluster(tone: Tone, lows: Span, highs: Span, edit best: List<Target>) {
+  outside = tone.members.count(member => not was_measured_in(member, lows, highs))
+  if outside > best.count(target => not target.is_in_tune) { return }
+  targets = limited_to(tone, lows, highs).best_targets()
+  if tone.prefers(targets, best) { best = targets }
+}
+
+// Returns targets that are as good as any that keep the scale, though they may not keep it.
+pub fn best_targets(job: Job, tone: Tone) -> List<Target> {
+  low_keys = tone.members.map(member => Key { measured: member.pair.low, pitches: member.lows })
+  high_keys = tone.members.map(member => Key { measured: member.pair.high, pitches: member.highs })
+  (low_clusters, high_clusters) = (clusters(job, low_keys), clusters(job, high_keys))
+  var best = tone.members.map(member => as_measured(member.pair))
+  for lows in low_clusters {
+    for highs in high_clusters { try_cluster(tone, lows, highs, edit best) }
+  }
+
+  best
+}
