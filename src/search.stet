@@ -118,12 +118,27 @@ fn draft_tone(job: Job, tone: Int, bands: Bands, edit targets: List<Target>) -> 
   bands.can_leave_alone() or tuned.all(target => target.is_in_tune)
 }
 
-// The best plan within the bands, with no regard for the leeway.
-fn draft(job: Job, bands: Bands) -> Plan? {
+// Whether the targets of a shared tone are within the bands.
+fn still_fits(job: Job, tone: Int, bands: Bands, targets: [Target]) -> Bool {
+  group = job.groups[tone]
+  if group.size < 2 { return false }
+  for index in group {
+    (pair, target) = (job.pairs[index], targets[index])
+    if not bands.low.has(job.ruler.shift(pair.low, target.low)) { return false }
+    if not bands.high.has(job.ruler.shift(pair.high, target.high)) { return false }
+  }
+
+  true
+}
+
+// A plan that's as good as any within the bands, though it may break the leeway. Shared tones are
+// slow to tune, so those that still fit are kept from `wider`, the draft for bands around these.
+fn draft(job: Job, bands: Bands, wider: Plan?) -> Plan? {
   claim is_draft(job, bands, result)
 
-  var targets = job.pairs.map(as_measured)
+  var targets = if wider is some(plan) { copy plan.targets } else { job.pairs.map(as_measured) }
   for tone in 0..job.groups.size {
+    if wider is not none and still_fits(job, tone, bands, targets) { continue }
     if not draft_tone(job, tone, bands, edit targets) { return none }
   }
 
@@ -276,8 +291,8 @@ fn explore(job: Job, bands: Bands, drafted: Plan?, edit best: Plan) {
   }
 
   // Trying the more promising half first often rules out the other.
-  flat_draft = draft(job, flat)
-  sharp_draft = draft(job, sharp)
+  flat_draft = draft(job, flat, drafted)
+  sharp_draft = draft(job, sharp, drafted)
   if flat_draft is some(f) and sharp_draft is some(s) and s.score.is_better_than(f.score) {
     explore(job, sharp, sharp_draft, edit best)
     explore(job, flat, flat_draft, edit best)
@@ -312,8 +327,8 @@ pub fn best_targets(job: Job) -> List<Target> {
 
   // The first plan to beat is the best one that files nothing.
   (still, widest) = (bands_within(0), bands_within(job.limits.max_move))
-  explore(job, still, draft(job, still), edit best)
-  explore(job, widest, draft(job, widest), edit best)
+  explore(job, still, draft(job, still, none), edit best)
+  explore(job, widest, draft(job, widest, none), edit best)
   best.targets
 }
 
