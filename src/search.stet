@@ -90,6 +90,13 @@ fn draft_pair(job: Job, pair: Pair, bands: Bands) -> Target? {
   if bands.can_leave_alone() { as_measured(pair) } else { none }
 }
 
+// The best target for each pair by itself, with no regard for its tone or the leeway.
+fn draft_pairs(job: Job, bands: Bands) -> List<Target>? {
+  var targets = List<Target>()
+  for pair in job.pairs { targets.push(try draft_pair(job, pair, bands)) }
+  targets
+}
+
 // The pairs at these indexes, as one tone whose keys stay within the bands.
 fn tone_within(job: Job, group: [Int], bands: Bands) -> Tone {
   var members = List<Member>()
@@ -103,43 +110,35 @@ fn tone_within(job: Job, group: [Int], bands: Bands) -> Tone {
   Tone { members, beats: job.limits.beats, unison: job.limits.widest_gap() }
 }
 
-// Sets the targets of one tone's pairs. Returns false if they can't all be put in tune within the
-// bands, nor any left as it is.
-fn draft_tone(job: Job, tone: Int, bands: Bands, edit targets: List<Target>) -> Bool {
+fn stays_within(job: Job, bands: Bands, pair: Pair, target: Target) -> Bool {
+  bands.low.has(job.ruler.shift(pair.low, target.low))
+    and bands.high.has(job.ruler.shift(pair.high, target.high))
+}
+
+// Returns targets for a tone's pairs, or none if they can't all be put in tune within the bands,
+// nor any left as it is.
+fn draft_tone(job: Job, tone: Int, bands: Bands, wider: Plan?) -> List<Target>? {
+  // A tone is slow to tune, and most splits leave most tones as they were.
   group = job.groups[tone]
-  if group.is_empty() { return true }
-  if group is [index] {
-    targets[index] = draft_pair(job, job.pairs[index], bands) else return false
-    return true
+  if wider is some(plan)
+      and group.all(i => stays_within(job, bands, job.pairs[i], plan.targets[i])) {
+    return group.map(i => plan.targets[i])
   }
 
   tuned = clusters.best_targets(job, tone_within(job, group, bands))
-  for k, index in group { targets[index] = tuned[k] }
-  bands.can_leave_alone() or tuned.all(target => target.is_in_tune)
+  if bands.can_leave_alone() or tuned.all(target => target.is_in_tune) { tuned } else { none }
 }
 
-// Whether the targets of a shared tone are within the bands.
-fn still_fits(job: Job, tone: Int, bands: Bands, targets: [Target]) -> Bool {
-  group = job.groups[tone]
-  if group.size < 2 { return false }
-  for index in group {
-    (pair, target) = (job.pairs[index], targets[index])
-    if not bands.low.has(job.ruler.shift(pair.low, target.low)) { return false }
-    if not bands.high.has(job.ruler.shift(pair.high, target.high)) { return false }
-  }
-
-  true
-}
-
-// A plan that's as good as any within the bands, though it may break the leeway. Shared tones are
-// slow to tune, so those that still fit are kept from `wider`, the draft for bands around these.
+// A plan that's as good as any within the bands, though it may break the leeway. `wider` is the
+// draft for the bands that these were split from.
 fn draft(job: Job, bands: Bands, wider: Plan?) -> Plan? {
   claim is_draft(job, bands, result)
 
-  var targets = if wider is some(plan) { copy plan.targets } else { job.pairs.map(as_measured) }
-  for tone in 0..job.groups.size {
-    if wider is not none and still_fits(job, tone, bands, targets) { continue }
-    if not draft_tone(job, tone, bands, edit targets) { return none }
+  var targets = try draft_pairs(job, bands)
+  for tone, group in job.groups {
+    if group.size < 2 { continue }
+    tuned = try draft_tone(job, tone, bands, wider)
+    for k, index in group { targets[index] = tuned[k] }
   }
 
   scored(job, targets)
