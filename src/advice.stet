@@ -39,7 +39,7 @@ fn is_needed_by_scale(job: Job, targets: [Target], index: Int) -> Bool {
   claim result == not rules.keeps_scale(job, rules.sparing(job, targets, index))
 
   var spared = copy targets
-  spared[index] = as_measured(job.pairs[index])
+  spared[index] = Target { low: job.pairs[index].low, high: job.pairs[index].high }
   (low_change, high_change) = search.interval_changes(job, spared)
   max(low_change, high_change) > job.limits.widest_change()
 }
@@ -73,7 +73,8 @@ pub fn verdict(job: Job, targets: [Target], index: Int) -> Verdict {
   require 0 <= index < job.pairs.size == targets.size
   proved require rules.is_best(job, targets)
   claim is_true(result, job, targets, index) by {
-    if result is :moved_for_scale { not_filed_in_vain(job, targets, index) }
+    if result is :moved_for_scale | :moved_for_tone { not_filed_in_vain(job, targets, index) }
+    if job.group_of(index).size == 1 { alone_it_matches(job, targets, index) }
   }
 
   (pair, target) = (job.pairs[index], targets[index])

@@ -34,10 +34,25 @@ pub type Job {
   }
 
   claim @tones.size == @pairs.size and every tone in @tones { 0 <= tone < @groups.size }
+  claim @limits.unison is not none or every i, tone in @tones { tone == i }
   claim every tone, group in @groups { group == pairs_of(@tones, tone, @tones.size) }
+  claim every tone, group in @groups { is_group(group, @tones, tone, @tones.size) }
 
-// Those of the first `count` pairs that have the tone.
+// The group has just those of the first `count` pairs that have the tone, in order.
+pub spec fn is_group(group: [Int], tones: [Int], tone: Int, count: Int) -> Bool {
+  count <= tones.size
+    and (every i in group { 0 <= i < count and tones[i] == tone })
+    and (every i in 0..count {
+      if tones[i] == tone { group.has(i) }
+    })
+    and every k, i in group {
+      every earlier in 0..k { group[earlier] < i }
+    }
+}
+
 pub spec fn pairs_of(tones: [Int], tone: Int, count: Int) -> [Int] {
+  claim if count <= tones.size { is_group(result, tones, tone, count) }
+
   if not 0 < count <= tones.size { return [] }
   earlier = pairs_of(tones, tone, count - 1)
   if tones[count - 1] == tone { earlier + [count - 1] } else { earlier }
@@ -49,7 +64,13 @@ fn grouped(tones: [Int]) -> List<List<Int>> {
   claim every tone, group in result { group == pairs_of(tones, tone, tones.size) }
 
   var groups = List.filled(tones.size, List<Int>())
-  for i, tone in tones { groups[tone].push(i) }
+  for i, tone in tones {
+    invariant groups.size == tones.size
+    invariant every number, group in groups { group == pairs_of(tones, number, i) }
+
+    groups[tone].push(i)
+  }
+
   groups
 }
 

@@ -182,6 +182,15 @@ pub fn tone_numbers(rows: [Row]) -> List<Int> {
 
   var numbers = List<Int>(), firsts = Map<Text, Int>()
   for i, row in rows {
+    invariant numbers.size == i
+    invariant every key, first in firsts {
+      0 <= first < i and rows[first].tone is some(tone) and tone.key == key
+    }
+
+    invariant every j, number in numbers {
+      if rows[j].tone is some(tone) { firsts.get(tone.key) == number } else { number == j }
+    }
+
     numbers.push(if row.tone is some(tone) { firsts.get_or_insert(tone.key, i) } else { i })
   }
 

@@ -12,6 +12,10 @@ pub spec fn is_untouched(pair: Pair, target: Target) -> Bool {
   target.low == pair.low and target.high == pair.high
 }
 
+pub spec fn files_nothing(job: Job, targets: [Target]) -> Bool {
+  targets.size == job.pairs.size and every i, pair in job.pairs { is_untouched(pair, targets[i]) }
+}
+
 pub spec fn is_safe_move(job: Job, measured: Int, target: Int) -> Bool {
   job.ruler.has(target) and interval(job, measured, target).abs() <= job.limits.max_move
 }
@@ -49,16 +53,25 @@ pub spec fn fixes_or_leaves(job: Job, targets: [Target]) -> Bool {
   }
 }
 
-// The rest of rule 3.
-pub spec fn matches_tones(job: Job, targets: [Target]) -> Bool {
+pub spec fn are_matched(job: Job, a: Target, b: Target) -> Bool {
   unison = job.limits.unison else 0
+  if a.is_in_tune and b.is_in_tune {
+    (a.low - b.low).abs() <= unison and (a.high - b.high).abs() <= unison
+  }
+}
+
+// The rest of rule 3. Without a unison, no two pairs have the same tone.
+pub spec fn matches_tones(job: Job, targets: [Target]) -> Bool {
   targets.size == job.tones.size and every i, a in targets {
     every j, b in targets {
-      if job.tones[i] == job.tones[j] and a.is_in_tune and b.is_in_tune {
-        (a.low - b.low).abs() <= unison and (a.high - b.high).abs() <= unison
-      }
+      if job.tones[i] == job.tones[j] { are_matched(job, a, b) }
     }
   }
+}
+
+pub spec fn stands_alone(job: Job, index: Int) -> Bool {
+  0 <= index < job.tones.size
+    and every i, tone in job.tones { i == index or tone != job.tones[index] }
 }
 
 // All but the leeway is kept.
@@ -90,6 +103,34 @@ pub spec fn is_as_good(job: Job, targets: [Target], rival: [Target]) -> Bool {
   left_out_count(targets) < left_out_count(rival)
     or (left_out_count(targets) == left_out_count(rival)
       and total_bronze(job, targets) <= total_bronze(job, rival))
+}
+
+// The first pair that just one of the plans has in tune is this one, and `targets` has it.
+pub spec fn is_earlier_at(targets: [Target], rival: [Target], first: Int) -> Bool {
+  0 <= first < targets.size == rival.size
+    and targets[first].is_in_tune
+    and not rival[first].is_in_tune
+    and every i in 0..first { targets[i].is_in_tune == rival[i].is_in_tune }
+}
+
+pub spec fn is_earlier(targets: [Target], rival: [Target]) -> Bool {
+  any first in 0..targets.size { is_earlier_at(targets, rival, first) }
+}
+
+pub spec fn has_same_pitches(targets: [Target], rival: [Target]) -> Bool {
+  rival.size == targets.size
+    and every i, target in targets { rival[i].low == target.low and rival[i].high == target.high }
+}
+
+// Where the plan's pitches leave a choice of which pairs are in tune, it has the earliest.
+pub spec fn prefers_earliest(job: Job, targets: [Target]) -> Bool {
+  every rival: List<Target> {
+    if is_allowed(job, rival)
+        and has_same_pitches(targets, rival)
+        and left_out_count(rival) == left_out_count(targets) {
+      not is_earlier(rival, targets)
+    }
+  }
 }
 
 // Rules 1 to 5 together.

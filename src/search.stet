@@ -11,13 +11,13 @@
 import ./beating { Target, as_measured, cheapest, filing_for }
 import ./cents { Microcents }
 import ./clusters
-import ./job { Job }
+import ./job { Job, is_group, pairs_of }
 import ./matching { Member, Tone }
 import ./readings { Pair }
 import ./ruler { Allowance, Reading }
 import ./rules
 
-part proofs/search
+part proofs/search, proofs/tones
 
 // The shifts that a key may make.
 data Band { least: Microcents, most: Microcents }
@@ -79,7 +79,7 @@ fn draft_pair(job: Job, pair: Pair, bands: Bands) -> Target? {
   claim if result is some(target) { fits(job, bands, pair, target) }
   claim every rival: Target {
     if fits(job, bands, pair, rival) {
-      result is some(target) and is_as_good_for(job, pair, target, rival)
+      result is some(target) and is_as_good_for(pair, target, rival)
     }
   }
 
@@ -92,22 +92,72 @@ fn draft_pair(job: Job, pair: Pair, bands: Bands) -> Target? {
 
 // The best target for each pair by itself, with no regard for its tone or the leeway.
 fn draft_pairs(job: Job, bands: Bands) -> List<Target>? {
+  claim if result is some(targets) { is_best_for_each_pair(job, bands, targets) }
+  claim if result is none {
+    every rival: List<Target> { not all_fit(job, bands, rival) }
+  }
+
   var targets = List<Target>()
-  for pair in job.pairs { targets.push(try draft_pair(job, pair, bands)) }
+  for i, pair in job.pairs {
+    invariant targets.size == i
+    invariant every j in 0..i { fits(job, bands, job.pairs[j], targets[j]) }
+    invariant every rival: List<Target> {
+      if all_fit(job, bands, rival) {
+        every j in 0..i { is_as_good_for(job.pairs[j], targets[j], rival[j]) }
+      }
+    }
+
+    targets.push(try draft_pair(job, pair, bands))
+  }
+
   targets
+}
+
+fn member_within(job: Job, pair: Pair, bands: Bands) -> Member {
+  require job.ruler.has(pair.low) and job.ruler.has(pair.high)
+  claim is_member(job, bands, pair, result)
+
+  lows = job.ruler.reached(pair.low, bands.low.least, bands.low.most)
+  highs = job.ruler.reached(pair.high, bands.high.least, bands.high.most)
+  Member { pair, lows, highs }
 }
 
 // The pairs at these indexes, as one tone whose keys stay within the bands.
 fn tone_within(job: Job, group: [Int], bands: Bands) -> Tone {
-  var members = List<Member>()
-  for index in group {
-    pair = job.pairs[index]
-    lows = job.ruler.reached(pair.low, bands.low.least, bands.low.most)
-    highs = job.ruler.reached(pair.high, bands.high.least, bands.high.most)
-    members.push(Member { pair, lows, highs })
+  proved require every i in group { 0 <= i < job.pairs.size }
+  claim result.beats == job.limits.beats and result.unison == job.limits.widest_gap()
+  claim result.members.size == group.size
+    and every k, i in group { is_member(job, bands, job.pairs[i], result.members[k]) }
+
+  members = group.map(i => member_within(job, job.pairs[i], bands))
+  Tone { members, beats: job.limits.beats, unison: job.limits.widest_gap() }
+}
+
+// Returns targets for a tone's pairs, or none if they can't all be put in tune within the bands,
+// nor any left as it is.
+fn tune_afresh(job: Job, group: [Int], bands: Bands) -> List<Target>? {
+  proved require is_of_one_tone(job, group)
+  claim if result is some(tuned) { is_tone_draft(job, bands, group, tuned) }
+  claim if result is none {
+    every rival: List<Target> { not is_rival(job, bands, rival) }
   }
 
-  Tone { members, beats: job.limits.beats, unison: job.limits.widest_gap() }
+  tone = tone_within(job, group, bands)
+  tuned = clusters.best_targets(job, tone)
+  prove tone.pairs() == pairs_at(job, group)
+  prove every rival: List<Target> {
+    if is_rival(job, bands, rival) {
+      matching.is_as_good(pairs_at(job, group), tuned, targets_at(rival, group))
+        and (bands.can_leave_alone() or rules.left_out_count(tuned) == 0)
+    }
+  } by {
+    its_part_fits(job, bands, group, rival)
+    prove tone.allows(targets_at(rival, group))
+    prove clusters.keeps_scale(job, tone, targets_at(rival, group))
+    prove bands.can_leave_alone() or every target in targets_at(rival, group) { target.is_in_tune }
+  }
+
+  if bands.can_leave_alone() or tuned.all(target => target.is_in_tune) { tuned } else { none }
 }
 
 fn stays_within(job: Job, bands: Bands, pair: Pair, target: Target) -> Bool {
@@ -115,30 +165,77 @@ fn stays_within(job: Job, bands: Bands, pair: Pair, target: Target) -> Bool {
     and bands.high.has(job.ruler.shift(pair.high, target.high))
 }
 
-// Returns targets for a tone's pairs, or none if they can't all be put in tune within the bands,
-// nor any left as it is.
 fn draft_tone(job: Job, tone: Int, bands: Bands, wider: Plan?) -> List<Target>? {
+  require 0 <= tone < job.groups.size
+  proved require beats_rivals(job, bands, wider)
+  claim if result is some(tuned) { is_tone_draft(job, bands, job.groups[tone], tuned) }
+  claim if result is none {
+    every rival: List<Target> { not is_rival(job, bands, rival) }
+  }
+
   // A tone is slow to tune, and most splits leave most tones as they were.
   group = job.groups[tone]
   if wider is some(plan)
       and group.all(i => stays_within(job, bands, job.pairs[i], plan.targets[i])) {
-    return group.map(i => plan.targets[i])
+    kept = group.map(i => plan.targets[i])
+    prove kept == targets_at(plan.targets, group)
+    prove group_fits(job, bands, group, kept)
+    return kept
   }
 
-  tuned = clusters.best_targets(job, tone_within(job, group, bands))
-  if bands.can_leave_alone() or tuned.all(target => target.is_in_tune) { tuned } else { none }
+  tune_afresh(job, group, bands)
+}
+
+// Gives the pairs at these indexes these targets.
+fn set_targets(edit targets: List<Target>, group: [Int], tuned: [Target]) {
+  require group.size == tuned.size
+  proved require every k, i in group {
+    0 <= i < targets.size and every earlier in 0..k { group[earlier] != i }
+  }
+
+  claim targets.size == old targets.size and targets_at(targets, group) == tuned
+  claim every i, target in targets { group.has(i) or target == (old targets)[i] }
+
+  for k, index in group {
+    invariant targets.size == old targets.size
+    invariant every done in 0..k { targets[group[done]] == tuned[done] }
+    invariant every i, target in targets { group.has(i) or target == (old targets)[i] }
+
+    targets[index] = tuned[k]
+  }
 }
 
 // A plan that's as good as any within the bands, though it may break the leeway. `wider` is the
 // draft for the bands that these were split from.
 fn draft(job: Job, bands: Bands, wider: Plan?) -> Plan? {
-  claim is_draft(job, bands, result)
+  proved require beats_rivals(job, bands, wider)
+  claim is_draft(job, bands, result) by {
+    if result is some(plan) { tones_make_a_draft(job, bands, plan) }
+  }
 
   var targets = try draft_pairs(job, bands)
+  prove every group in job.groups {
+    if group.size < 2 { is_tone_draft(job, bands, group, targets_at(targets, group)) }
+  } by {
+    alone_is_its_own_tone(job, bands, group, targets)
+  }
+
   for tone, group in job.groups {
+    invariant targets.size == job.pairs.size
+    invariant every number, other in job.groups {
+      if number < tone or other.size < 2 {
+        is_tone_draft(job, bands, other, targets_at(targets, other))
+      }
+    }
+
     if group.size < 2 { continue }
-    tuned = try draft_tone(job, tone, bands, wider)
-    for k, index in group { targets[index] = tuned[k] }
+    spec before = targets
+    set_targets(edit targets, group, try draft_tone(job, tone, bands, wider))
+    prove every number, other in job.groups {
+      if number != tone { targets_at(targets, other) == targets_at(before, other) }
+    } by {
+      prove every i in other { not group.has(i) }
+    }
   }
 
   scored(job, targets)
@@ -160,7 +257,7 @@ fn spread(shifts: [Microcents]) -> Microcents {
 // Returns the most that any interval changes among the low keys, and among the high keys.
 pub fn interval_changes(job: Job, targets: [Target]) -> (Microcents, Microcents) {
   require targets.size == job.pairs.size
-  claim if max(result.0, result.1) <= job.limits.widest_change() { rules.keeps_scale(job, targets) }
+  claim (max(result.0, result.1) <= job.limits.widest_change()) == rules.keeps_scale(job, targets)
   claim every bands: Bands {
     if all_fit(job, bands, targets) and not targets.is_empty() {
       result.0 <= bands.low.most - bands.low.least
@@ -274,10 +371,9 @@ fn explore(job: Job, bands: Bands, drafted: Plan?, edit best: Plan) {
   proved require rules.is_allowed(job, best.targets) and is_scored(job, best)
   claim rules.is_allowed(job, best.targets) and is_scored(job, best)
   claim rules.is_as_good(job, best.targets, (old best).targets)
+  claim best == old best or rules.prefers_earliest(job, best.targets)
   claim every rival: List<Target> {
-    if all_fit(job, bands, rival) and rules.keeps_scale(job, rival) {
-      rules.is_as_good(job, best.targets, rival)
-    }
+    if is_rival(job, bands, rival) { rules.is_as_good(job, best.targets, rival) }
   }
 
   decreases room(bands)
@@ -285,9 +381,13 @@ fn explore(job: Job, bands: Bands, drafted: Plan?, edit best: Plan) {
   plan = drafted else return
   if not plan.score.is_better_than(best.score) { return }
   (flat, sharp) = split(job, bands, plan.targets) else {
+    proof draft_prefers_earliest(job, bands, plan)
     best = plan
     return
   }
+
+  proof beats_fewer_rivals(job, bands, flat, drafted)
+  proof beats_fewer_rivals(job, bands, sharp, drafted)
 
   // Trying the more promising half first often rules out the other.
   flat_draft = draft(job, flat, drafted)
@@ -309,16 +409,22 @@ pub fn best_targets(job: Job) -> List<Target> {
     if rules.is_allowed(job, rival) { rules.is_as_good(job, result, rival) }
   }
 
+  claim rules.prefers_earliest(job, result)
+
   // No filing leaves the low partner level with the high one, or above it.
   claim every i, pair in job.pairs {
     rules.is_untouched(pair, result[i]) or result[i].low < result[i].high
   }
 
-  // No bronze is filed in vain: unless more pairs end up even, every key is left as it is.
-  claim if rules.left_out_count(result) >= rules.left_out_count(job.pairs.map(as_measured)) {
-    every i, pair in job.pairs { rules.is_untouched(pair, result[i]) }
+  // No bronze is filed in vain: unless more pairs end up in tune, every key is left as it is.
+  claim every today: List<Target> {
+    if rules.is_allowed(job, today)
+        and rules.files_nothing(job, today)
+        and rules.left_out_count(result) >= rules.left_out_count(today) {
+      rules.files_nothing(job, result)
+    }
   } by {
-    free_only_if_untouched(job, job.pairs.map(as_measured), job.pairs.size)
+    free_only_if_untouched(job, today, job.pairs.size)
     free_only_if_untouched(job, result, job.pairs.size)
   }
 
@@ -333,6 +439,25 @@ pub fn best_targets(job: Job) -> List<Target> {
 
 // Whether safe moves could put these pairs of one tone in tune together, whatever the leeway.
 pub fn can_match(job: Job, group: [Int]) -> Bool {
-  tone = tone_within(job, group, bands_within(job.limits.max_move))
-  tone.best_targets().all(target => target.is_in_tune)
+  proved require is_of_one_tone(job, group)
+  claim result == any rival: List<Target> { puts_in_tune(job, group, rival) }
+
+  bands = bands_within(job.limits.max_move)
+  tone = tone_within(job, group, bands)
+  tuned = tone.best_targets()
+  prove every rival: List<Target> {
+    if puts_in_tune(job, group, rival) { rules.left_out_count(tuned) == 0 }
+  } by {
+    its_part_fits(job, bands, group, rival)
+    prove tone.allows(targets_at(rival, group))
+    prove every target in targets_at(rival, group) { target.is_in_tune }
+  }
+
+  prove if tuned.all(target => target.is_in_tune) {
+    puts_in_tune(job, group, tuning_only(job, group, tuned))
+  } by {
+    the_rest_can_wait(job, bands, group, tuned)
+  }
+
+  tuned.all(target => target.is_in_tune)
 }
