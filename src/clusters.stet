@@ -41,11 +41,7 @@ fn cluster_from(job: Job, flattest: Key, keys: [Key]) -> Span {
   claim is_cluster_for(job, result, flattest, keys)
 
   var top = flattest.measured
-  for i, key in keys {
-    invariant every done in keys[..i] {
-      if meet(job, flattest, done) { done.measured <= top }
-    }
-
+  for key in keys {
     if key.measured > top and can_meet(job, flattest, key) { top = key.measured }
   }
 
@@ -135,8 +131,6 @@ fn try_cluster(tone: Tone, lows: Span, highs: Span, edit best: List<Target>) {
   outside = tone.members.count(member => not was_measured_in(member, lows, highs))
   prove every rival: List<Target> {
     if is_in_cluster(tone, lows, highs, rival) { outside <= rules.left_out_count(rival) }
-  } by {
-    outsiders_are_left_out(tone, lows, highs, rival, rival.size)
   }
 
   if outside > best.count(target => not target.is_in_tune) { return }

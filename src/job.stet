@@ -65,7 +65,6 @@ fn grouped(tones: [Int]) -> List<List<Int>> {
 
   var groups = List.filled(tones.size, List<Int>())
   for i, tone in tones {
-    invariant groups.size == tones.size
     invariant every number, group in groups { group == pairs_of(tones, number, i) }
 
     groups[tone].push(i)

@@ -54,13 +54,6 @@ fn Tone.tune_chosen(self, chosen: [Bool], window: Window) -> List<Target>? {
   var targets = List<Target>()
   for i, member in @members {
     invariant targets.size == i
-    invariant every j in 0..i {
-      if chosen[j] {
-        @fits(@members[j], window, targets[j])
-      } else {
-        targets[j] == as_measured(@members[j].pair)
-      }
-    }
 
     invariant every rival: List<Target> {
       if @all_fit(chosen, window, rival) {
@@ -87,11 +80,7 @@ fn Tone.filing(self, targets: [Target]) -> i128 {
   claim result == bronze(@pairs(), targets)
 
   var total: i128 = 0
-  for i, member in @members {
-    invariant total == bronze_up_to(@pairs(), targets, i)
-
-    total += filing_for(member.pair, targets[i])
-  }
+  for i, member in @members { total += filing_for(member.pair, targets[i]) }
 
   total
 }
@@ -124,11 +113,8 @@ fn Tone.lowest_windows(self) -> List<Window> {
     }
 
     spec before = windows
-    for j, b in own {
+    for b in own {
       invariant every window in before { windows.has(window) }
-      invariant every done in own[..j] {
-        if a.low > done.low { windows.has(higher(a, done)) }
-      }
 
       if a.low > b.low and b.high > a.high { windows.push(Window { low: a.low, high: b.high }) }
     }
@@ -139,12 +125,6 @@ fn Tone.lowest_windows(self) -> List<Window> {
       any window in windows { @admits(window, rival) }
     }
   } by {
-    prove every a in own {
-      every b in own { windows.has(higher(a, b)) }
-    } by {
-      prove higher(a, b) == higher(b, a)
-    }
-
     can_be_lowered(self, own, windows, rival)
   }
 
@@ -155,8 +135,6 @@ fn Tone.lowest_windows(self) -> List<Window> {
 fn Tone.able_to_reach(self, window: Window) -> List<Bool> {
   claim every rival: List<Target> {
     if @admits(window, rival) { covers(result, choice_of(rival)) }
-  } by {
-    covers_its_parts(result, choice_of(rival))
   }
 
   @members.map(member => @tune(member, window) is not none)
@@ -224,15 +202,6 @@ fn Tone.cheaper_neighbor(
     }
 
     for high in -1..2 {
-      invariant every near: Window {
-        if step == 1
-            and distance(window, near) == 1
-            and near.low == window.low + low
-            and near.high < window.high + high {
-          @costs_at_least(chosen, near, least)
-        }
-      }
-
       if low == 0 and high == 0 { continue }
       neighbor = Window { low: window.low + low * step, high: window.high + high * step }
       if @tune_chosen(chosen, neighbor) is some(targets) and @filing(targets) < least {
@@ -286,15 +255,12 @@ pub fn Tone.prefers(self, targets: [Target], rival: [Target]) -> Bool {
   rival_score = (rival.count(target => not target.is_in_tune), @filing(rival))
   if score != rival_score { return score < rival_score }
   for i, target in targets {
-    invariant agree_up_to(targets, rival, i)
-
     if target.is_in_tune != rival[i].is_in_tune {
       proof first_difference_decides(targets, rival, i, targets.size)
       return target.is_in_tune
     }
   }
 
-  proof same_choice(targets, rival, targets.size)
   false
 }
 
@@ -315,7 +281,6 @@ pub fn Tone.best_targets(self) -> List<Target> {
 
   choices = @largest_choices()
   for i, choice in choices {
-    invariant @allows(best) and is_as_good(@pairs(), best, untouched)
     invariant every rival: List<Target> {
       if @allows(rival) and (any done in choices[..i] { covers(done.chosen, choice_of(rival)) }) {
         is_as_good(@pairs(), best, rival)

@@ -153,7 +153,6 @@ fn tune_afresh(job: Job, group: [Int], bands: Bands) -> List<Target>? {
   } by {
     its_part_fits(job, bands, group, rival)
     prove tone.allows(targets_at(rival, group))
-    prove clusters.keeps_scale(job, tone, targets_at(rival, group))
     prove bands.can_leave_alone() or every target in targets_at(rival, group) { target.is_in_tune }
   }
 
@@ -177,10 +176,7 @@ fn draft_tone(job: Job, tone: Int, bands: Bands, wider: Plan?) -> List<Target>? 
   group = job.groups[tone]
   if wider is some(plan)
       and group.all(i => stays_within(job, bands, job.pairs[i], plan.targets[i])) {
-    kept = group.map(i => plan.targets[i])
-    prove kept == targets_at(plan.targets, group)
-    prove group_fits(job, bands, group, kept)
-    return kept
+    return group.map(i => plan.targets[i])
   }
 
   tune_afresh(job, group, bands)
@@ -196,13 +192,7 @@ fn set_targets(edit targets: List<Target>, group: [Int], tuned: [Target]) {
   claim targets.size == old targets.size and targets_at(targets, group) == tuned
   claim every i, target in targets { group.has(i) or target == (old targets)[i] }
 
-  for k, index in group {
-    invariant targets.size == old targets.size
-    invariant every done in 0..k { targets[group[done]] == tuned[done] }
-    invariant every i, target in targets { group.has(i) or target == (old targets)[i] }
-
-    targets[index] = tuned[k]
-  }
+  for k, index in group { targets[index] = tuned[k] }
 }
 
 // A plan that's as good as any within the bands, though it may break the leeway. `wider` is the
@@ -221,7 +211,6 @@ fn draft(job: Job, bands: Bands, wider: Plan?) -> Plan? {
   }
 
   for tone, group in job.groups {
-    invariant targets.size == job.pairs.size
     invariant every number, other in job.groups {
       if number < tone or other.size < 2 {
         is_tone_draft(job, bands, other, targets_at(targets, other))
@@ -233,8 +222,6 @@ fn draft(job: Job, bands: Bands, wider: Plan?) -> Plan? {
     set_targets(edit targets, group, try draft_tone(job, tone, bands, wider))
     prove every number, other in job.groups {
       if number != tone { targets_at(targets, other) == targets_at(before, other) }
-    } by {
-      prove every i in other { not group.has(i) }
     }
   }
 
@@ -316,11 +303,7 @@ fn trimmed(job: Job, band: Band, side: Side) -> Band {
     decreases max(rest.most - rest.least + 1, 0)
 
     before = rest
-    for pair in job.pairs {
-      invariant loses_no_plan(job, side, band, rest)
-
-      rest = trimmed_for_key(job, rest, side.key(pair))
-    }
+    for pair in job.pairs { rest = trimmed_for_key(job, rest, side.key(pair)) }
 
     if rest == before { return rest }
   }
@@ -386,6 +369,7 @@ fn explore(job: Job, bands: Bands, drafted: Plan?, edit best: Plan) {
     return
   }
 
+  // Narrower bands have no new rivals, so each half may keep this draft's tones where they fit.
   proof beats_fewer_rivals(job, bands, flat, drafted)
   proof beats_fewer_rivals(job, bands, sharp, drafted)
 
@@ -448,7 +432,6 @@ pub fn can_match(job: Job, group: [Int]) -> Bool {
   prove every rival: List<Target> {
     if puts_in_tune(job, group, rival) { rules.left_out_count(tuned) == 0 }
   } by {
-    its_part_fits(job, bands, group, rival)
     prove tone.allows(targets_at(rival, group))
     prove every target in targets_at(rival, group) { target.is_in_tune }
   }

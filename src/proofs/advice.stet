@@ -46,7 +46,5 @@ pub proof fn alone_it_is_in_tune_if_even(job: Job, targets: [Target], index: Int
 
   if job.limits.beats.is_even(targets[index]) and not targets[index].is_in_tune {
     alone_it_matches(job, targets, index)
-    prove rules.has_same_pitches(targets, rules.sparing(job, targets, index))
-    prove rules.is_allowed(job, rules.sparing(job, targets, index))
   }
 }

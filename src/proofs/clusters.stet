@@ -75,14 +75,6 @@ spec fn is_in_cluster(tone: Tone, lows: Span, highs: Span, rival: [Target]) -> B
   }
 }
 
-proof fn outsiders_are_left_out(tone: Tone, lows: Span, highs: Span, rival: [Target], count: Int) {
-  require is_in_cluster(tone, lows, highs, rival) and 0 <= count <= rival.size
-  claim tone.members[..count].count(member => not was_measured_in(member, lows, highs))
-    <= rules.left_out_count(rival[..count])
-
-  if count > 0 { outsiders_are_left_out(tone, lows, highs, rival, count - 1) }
-}
-
 spec fn beats_cluster(tone: Tone, lows: Span, highs: Span, targets: [Target]) -> Bool {
   every rival: List<Target> {
     if is_in_cluster(tone, lows, highs, rival) { matching.is_as_good(tone.pairs(), targets, rival) }

@@ -69,11 +69,7 @@ pub proof fn first_difference_decides(a: [Target], b: [Target], first: Int, coun
     lateness(a, count) > lateness(b, count)
   }
 
-  if count == first + 1 {
-    same_choice(a, b, first)
-  } else {
-    first_difference_decides(a, b, first, count - 1)
-  }
+  if count > first + 1 { first_difference_decides(a, b, first, count - 1) }
 }
 
 spec fn Tone.fits(self, member: Member, window: Window, target: Target) -> Bool {
@@ -160,42 +156,6 @@ proof fn bronze_is_convex(pairs: [Pair], a: [Target], b: [Target], count: Int) {
   }
 }
 
-proof fn member_fits_halfway(
-  tone: Tone,
-  member: Member,
-  here: Window,
-  a: Target,
-  there: Window,
-  b: Target,
-  rounding: Rounding,
-) {
-  require tone.fits(member, here, a) and tone.fits(member, there, b)
-  claim tone.fits(member, window_between(here, there, rounding), target_between(a, b, rounding))
-}
-
-proof fn all_fit_halfway(
-  tone: Tone,
-  chosen: [Bool],
-  here: Window,
-  a: [Target],
-  there: Window,
-  b: [Target],
-  rounding: Rounding,
-) {
-  require tone.all_fit(chosen, here, a) and tone.all_fit(chosen, there, b)
-
-  spec window = window_between(here, there, rounding)
-  claim tone.all_fit(chosen, window, targets_between(a, b, rounding))
-
-  prove every i, member in tone.members {
-    if chosen[i] {
-      tone.fits(member, window, targets_between(a, b, rounding)[i])
-    }
-  } by {
-    member_fits_halfway(tone, member, here, a[i], there, b[i], rounding)
-  }
-}
-
 spec fn Tone.is_cheapest_near(self, chosen: [Bool], window: Window, targets: [Target]) -> Bool {
   every near: Window {
     if distance(window, near) <= 1 { @costs_at_least(chosen, near, bronze(@pairs(), targets)) }
@@ -216,14 +176,10 @@ proof fn cheapest_anywhere(
   decreases distance(here, there)
 
   if distance(here, there) > 1 {
-    all_fit_halfway(tone, chosen, here, targets, there, rival, :down)
-    all_fit_halfway(tone, chosen, here, targets, there, rival, :up)
     (down, up) = (targets_between(targets, rival, :down), targets_between(targets, rival, :up))
     cheapest_anywhere(tone, chosen, here, targets, window_between(here, there, :down), down)
     cheapest_anywhere(tone, chosen, here, targets, window_between(here, there, :up), up)
     bronze_is_convex(tone.pairs(), targets, rival, targets.size)
-  } else {
-    prove tone.costs_at_least(chosen, there, bronze(tone.pairs(), targets))
   }
 }
 
@@ -297,7 +253,6 @@ proof fn can_be_lowered(tone: Tone, own: [Window], windows: [Window], rival: [Ta
   if greatest(rival, own.map(window => window.low), rival.size) is some(i)
       and greatest(rival, own.map(window => window.high), rival.size) is some(j) {
     prove tone.admits(higher(own[i], own[j]), rival)
-    prove windows.has(higher(own[i], own[j]))
   }
 }
 
@@ -306,18 +261,6 @@ spec fn size_of(chosen: [Bool]) -> Int { chosen.count(is_chosen => is_chosen) }
 // The choice is the rival's own, or a larger one.
 spec fn covers(chosen: [Bool], rival: [Bool]) -> Bool {
   chosen == rival or size_of(chosen) > size_of(rival)
-}
-
-proof fn covers_its_parts(chosen: [Bool], part: [Bool]) {
-  require chosen.size == part.size and every i, is_chosen in part {
-    if is_chosen { chosen[i] }
-  }
-
-  claim covers(chosen, part)
-
-  if not chosen.is_empty() {
-    covers_its_parts(chosen[..chosen.size - 1], part[..part.size - 1])
-  }
 }
 
 spec fn Tone.is_cheapest_for(self, chosen: [Bool], targets: [Target]) -> Bool {

@@ -123,16 +123,6 @@ proof fn alone_is_its_own_tone(job: Job, bands: Bands, group: [Int], targets: [T
     and is_of_one_tone(job, group)
     and group.size < 2
   claim is_tone_draft(job, bands, group, targets_at(targets, group))
-
-  prove every rival: List<Target> {
-    if is_rival(job, bands, rival) { is_as_good_at(job, group, targets, rival) }
-  } by {
-    if group is [i] {
-      prove pairs_at(job, group) == [job.pairs[i]]
-      prove targets_at(targets, group) == [targets[i]] and targets_at(rival, group) == [rival[i]]
-      prove is_as_good_for(job.pairs[i], targets[i], rival[i])
-    }
-  }
 }
 
 // Each of the plan's tones is as good as it can be within the bands, though it may not fit them.
@@ -169,7 +159,6 @@ proof fn tones_make_a_draft(job: Job, bands: Bands, plan: Plan) {
   prove every i, pair in job.pairs { fits(job, bands, pair, targets[i]) } by {
     spec group = job.groups[job.tones[i]]
     prove group_fits(job, bands, group, targets_at(targets, group)) and group.has(i)
-    if group.find(i) is some(k) { prove targets_at(targets, group)[k] == targets[i] }
   }
 
   prove every i, a in targets {
@@ -178,11 +167,7 @@ proof fn tones_make_a_draft(job: Job, bands: Bands, plan: Plan) {
     }
   } by {
     spec group = job.groups[job.tones[i]]
-    prove group_fits(job, bands, group, targets_at(targets, group))
     prove if job.tones[i] == job.tones[j] { group.has(i) and group.has(j) }
-    if group.find(i) is some(k) and group.find(j) is some(l) {
-      prove targets_at(targets, group)[k] == a and targets_at(targets, group)[l] == b
-    }
   }
 
   prove every rival: List<Target> {
@@ -201,17 +186,6 @@ proof fn beats_fewer_rivals(job: Job, outer: Bands, inner: Bands, drafted: Plan?
   }
 }
 
-proof fn same_bronze(job: Job, targets: [Target], rival: [Target], count: Int) {
-  require rules.has_same_pitches(targets, rival) and 0 <= count <= job.pairs.size == targets.size
-  claim rules.total_bronze(job, targets[..count]) == rules.total_bronze(job, rival[..count])
-
-  if count > 0 {
-    same_bronze(job, targets, rival, count - 1)
-    rules.one_more_pair(job, targets, count - 1)
-    rules.one_more_pair(job, rival, count - 1)
-  }
-}
-
 // A plan with the same pitches is in the same bands, and takes the same bronze.
 proof fn draft_prefers_earliest(job: Job, bands: Bands, plan: Plan) {
   require is_draft(job, bands, plan)
@@ -222,8 +196,6 @@ proof fn draft_prefers_earliest(job: Job, bands: Bands, plan: Plan) {
       is_rival(job, bands, rival)
         and rules.total_bronze(job, plan.targets) == rules.total_bronze(job, rival)
     }
-  } by {
-    same_bronze(job, plan.targets, rival, rival.size)
   }
 }
 

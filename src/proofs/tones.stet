@@ -69,8 +69,6 @@ proof fn one_more_tone(job: Job, targets: [Target], tone: Int, count: Int) {
     spec earlier = pairs_of(job.tones, tone, count - 1)
     one_more_tone(job, targets, tone, count - 1)
     same_start(job, targets, earlier, count - 1, earlier.size)
-    prove targets_at(targets, earlier + [count - 1])
-      == targets_at(targets, earlier) + [targets[count - 1]]
   }
 }
 
@@ -97,11 +95,7 @@ proof fn tone_by_tone(job: Job, targets: [Target], rival: [Target], tone: Int) {
     tone_by_tone(job, targets, rival, tone - 1)
     one_more_tone(job, targets, tone - 1, count)
     one_more_tone(job, rival, tone - 1, count)
-    prove job.groups[tone - 1] == pairs_of(job.tones, tone - 1, count)
     prove is_as_good_at(job, job.groups[tone - 1], targets, rival)
-  } else {
-    none_to_all(job, targets, count)
-    none_to_all(job, rival, count)
   }
 }
 
@@ -111,7 +105,6 @@ proof fn earlier_in_its_tone(job: Job, targets: [Target], rival: [Target], first
   spec group = job.groups[job.tones[first]]
   claim not is_as_early_at(group, targets, rival)
 
-  prove is_group(group, job.tones, job.tones[first], job.tones.size)
   if group.find(first) is some(place) {
     matching.first_difference_decides(
       targets_at(rival, group),
