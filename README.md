@@ -16,6 +16,7 @@ program.
 | `--max-move CENTS` | How far any key may safely move, up or down |
 | `--leeway CENTS` | How much the interval between any two low keys, or any two high keys, may change |
 | `--tolerance HZ` | How far a beat may be from `--beat` and still count as even. It's 0 if left out |
+| `--unison HZ` | How far apart the low keys of one tone may be, and its high keys. If it's left out, tones aren't matched |
 
 The file has a row for each pair of matching keys. `low_hz` is the pitch of the key on the lower
 instrument (pengumbang), and `high_hz` is its partner's (pengisep). The sample is made up.
@@ -36,14 +37,40 @@ Part of the sheet for the sample:
     jegogan     2 dong  148.50   150.90     2.40  its keys may not move far enough
     jublag      3 deng  330.00   341.60    11.60  fixing it as well would bend the scale too far
 
-It exits with 0 if every pair will be even, 1 if some can't be fixed, and 2 on an error.
+It exits with 0 if every pair will be in tune, 1 if some can't be fixed, and 2 on an error.
 
 **Tune to the hertz, and not to the grams,** which are a rough estimate for comparing plans. A key is
 taken to weigh 1 kg at 300 Hz, and half as much for each octave up. Raising it by 1% takes 1/2% of
 its weight off the ends, and lowering it by 1% takes 1/3% from under the middle.
 
+### Matching tones
+With `--unison`, the file needs a `tone` column, as the sample has. Give the same tone to the rows
+that should sound alike, and leave it blank for a row that stands alone. An instrument can't have a
+tone twice, so name the octave too.
+
+    instrument,key,low_hz,high_hz,tone
+    jublag,2 dong,297.4,305.0,dong 2
+    pemade,1 dong,298.0,304.7,dong 2
+
+The plan chooses which pairs end *in tune*: they beat evenly, and are within `--unison` of every other
+in-tune pair of their tone. The rest are left alone under CAN'T BE FIXED, even if they beat evenly.
+Without `--unison`, in tune just means even. With `--unison 0.5`, the sample's sheet also has:
+
+    SHARED TONES AFTER FILING
+    Tone    In tune              Low Hz             High Hz
+    dong 2   2 of 2    297.40 to 297.70    304.40 to 304.70
+    deng 2   1 of 2    329.03 to 329.03    336.03 to 336.03
+
+The gap between two keys of one tone counts as an interval, so it can only close by `--leeway`.
+
+### What can be slow
 A gamelan of 100 pairs takes well under a second, and 1,000 pairs about a second. The search is
 exact, so a leeway under a tenth of a cent, with a tolerance and moves of an octave, can take longer.
+
+With `--unison`, 65 pairs with up to six on a tone usually take a twentieth of a second. The slowest
+of 6,500 made-up sets took under two, with moves of 20 to 30 cents and a leeway of 3 to 20. Many
+pairs on one tone are slow: 100 took up to 4 seconds, 200 up to 12, and twenty tones of 50 up to 40.
+So are very many tones: with six pairs on each, 1,000 pairs took 4 seconds, and 3,000 up to 30.
 
 ## How sure it is
 Targets are in steps of 0.01 Hz, and cents are read from a table of pitches that's made for each run.
@@ -52,26 +79,34 @@ tables. They hold for any readings and limits.
 
 **Proved of the plan** (src/rules.stet):
 - No key moves further than `--max-move`, and no interval changes by more than `--leeway`.
-- Each pair either ends up beating at the wanted rate, with the low partner below, or isn't touched.
-- No other choice of pitches from the table that keeps those rules makes more pairs even, or as many
-  with less estimated filing. The estimate is the formula above, in whole nanograms for each 0.01 Hz.
+- Each pair either ends up in tune or isn't touched. One that's in tune beats at the wanted rate,
+  with the low partner below, and is within `--unison` of every other in-tune pair of its tone.
+- A pair that stands alone, as all do without `--unison`, is in tune just when it ends up even.
+- No other choice of pitches from the table that keeps those rules puts more pairs in tune, or as
+  many with less estimated filing. The estimate is the formula above, in whole nanograms for each
+  0.01 Hz.
+- Where the final pitches leave a choice of which pairs are in tune, the earliest are chosen.
 - The table has every pitch that's within `--max-move` of a key, by the exact definition of a cent.
-- Nothing is filed unless more pairs end up even than were before.
+- Nothing is filed unless more pairs end up in tune than were before.
 - The search can't go on forever, though it can be slow.
 
 **Proved of the sheet** (src/sheet_rules.stet, src/main.stet):
 - It's made from that plan, for the rows that were read from your file and the limits that you gave.
-  No two rows have exactly the same name.
+  No two rows have exactly the same name, and pairs are matched just if their tones were read as one.
 - TO FILE has one line for each key that moves, and no others. Each has the right name, partner,
   RAISE or LOWER, pitches, cents and beats.
-- Every other pair is listed once, as already even or as one that can't be fixed, whichever is true.
-- "Its keys may not move far enough" is said only if no safe moves would fix the pair.
-- "Fixing it as well would bend the scale too far" is said only if safe moves would fix it, but not
-  without breaking the leeway or giving up a pair that the plan makes even.
-- "Keeps the scale" marks just the filed pairs that were already even. To leave such a pair alone,
-  and follow the rest of the sheet, would break the leeway.
+- Every other pair is listed once, as already even if it's in tune, or else as one that can't be
+  fixed.
+- "Its keys may not move far enough" is said only if no safe moves would make the pair even.
+- "It can't be matched to its tone" is said only if safe moves would make it even, but none would put
+  it in tune along with its tone's in-tune pairs, whatever the leeway.
+- "Fixing it as well would bend the scale too far" is said only if safe moves would do that, but not
+  without breaking the leeway or giving up a pair that the plan puts in tune.
+- Just the filed pairs that were already even have a mark. It's "keeps the scale" if to leave that
+  pair alone, and follow the rest of the sheet, would break the leeway. Otherwise it's "matches its
+  tone", and to leave it alone would put it too far from an in-tune pair of its tone.
 - MEASURE AGAIN lists just the pairs whose low partner measures above the high one.
-- After a sheet, the exit code is 0 if every pair will be even, and 1 if not.
+- After a sheet, the exit code is 0 if every pair will be in tune, and 1 if not.
 
 **Checked on every run:** each figure in the table comes from glibc's `log2`, is rounded to a
 millionth of a cent, and has to give back its own pitch through `exp2`, to 3 parts in 10^10. It's
@@ -85,9 +120,11 @@ ratio, `--leeway 0` counts as two millionths of a cent, and is kept to about fou
 **Only tested:**
 - Reading the options' text, and turning the file into rows with none lost or changed.
 - Refusing names that differ only in case, spacing or invisible characters.
+- Reading such spellings of a tone as one, and refusing a tone that's twice on an instrument.
+- All of the table SHARED TONES AFTER FILING.
 - Laying out the cells under their titles, the sheet's heading and totals, and the grams it prints.
 - That `--leeway 0` finds the plans that keep the scale exactly.
-- That a good file gets a sheet, and not an error or a panic.
+- That a good file gets a sheet, and not an error or a panic, and how long that takes.
 
 The tests compare the search with trying every plan on small gamelans, and the table with another
 logarithm. They also follow printed sheets to the letter, and check the gamelan that results and the
