@@ -1,11 +1,13 @@
 # Notes
 
 ## Open questions about the spec
-None.
+- Does a skipped instrument still count in the scale? The ticket for `--skip` doesn't say. I took it
+  that it does, by rule 2, since it will be played with the others again. So `--skip` can fix fewer
+  pairs than a file without that instrument's rows would.
 
 ## Rules that must always hold
 1. No key is moved further than I said is safe.
-2. No interval of our scale changes by more than my leeway.
+2. No interval of our scale changes by more than my leeway, even one to a skipped instrument's key.
 3. A pair that's filed ends up in tune. It beats at my rate, with the lower partner the lower one,
    and with `--unison` its keys are within my unison of every other in-tune pair of its tone.
 4. A pair that doesn't end up in tune isn't touched at all, and the sheet says so.
@@ -13,6 +15,9 @@ None.
 6. No figure in cents is used unless exp2 turns it back into the ratio that log2 was given.
 7. The sheet tells me to file just the keys that the plan moves, each once, and the right way.
 8. Every reason and mark on the sheet is true.
+9. No key of a skipped instrument is ever filed.
+10. Every pair of the other instruments is on the sheet, and every skipped instrument is named in its
+    heading.
 
 ## Other rules that a user would notice
 - A pair is two matching keys. One hopeless pair doesn't stop the rest of its instruments from being
@@ -44,3 +49,9 @@ None.
 - A quoted cell may have several lines, unless it also has two pitches and as many commas as a row.
   That's taken for a row that stray quote marks have hidden, and the file is refused.
 - The sheet keeps the file's order within each section, and rounds cents toward zero.
+- A skipped pair is in no table and no count, and doesn't affect the exit code. No pair has to match
+  it, and SHARED TONES goes by the other rows alone. "Largest change to an interval" does include the
+  intervals to its keys.
+- The heading names each skipped instrument once, ordered and spelled as it first appears in the file.
+- A bad row is refused first, even if it's skipped. Next comes the first `--skip` that names no
+  instrument, and then a run that skips them all.
