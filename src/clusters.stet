@@ -110,13 +110,8 @@ fn limited_to(tone: Tone, lows: Span, highs: Span) -> Tone {
     result.allows(rival) == is_in_cluster(tone, lows, highs, rival)
   }
 
-  nowhere = Span { start: 0, end: 0 }
   members = tone.members.map(member => {
-    if was_measured_in(member, lows, highs) {
-      member
-    } else {
-      Member { pair: member.pair, lows: nowhere, highs: nowhere }
-    }
+    if was_measured_in(member, lows, highs) { member } else { matching.left_out(member.pair) }
   })
 
   Tone { members, beats: tone.beats, unison: tone.unison }

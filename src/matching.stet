@@ -18,6 +18,12 @@ pub type Unison = Centihertz where 0 <= it <= 2_000_000
 // A pair, and the pitches that its keys may take.
 pub data Member { pair: Pair, lows: Span, highs: Span }
 
+// A member whose keys may take no pitches, so that it's never put in tune.
+pub fn left_out(pair: Pair) -> Member {
+  nowhere = Span { start: 0, end: 0 }
+  Member { pair, lows: nowhere, highs: nowhere }
+}
+
 pub data Tone { members: List<Member>, beats: Beats, unison: Unison }
 
 // The highest pitches that the low keys and the high keys may take. They may be a unison lower.

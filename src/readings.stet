@@ -4,8 +4,8 @@ import unicode
 import ./ruler { Reading }
 
 // Two matching keys. `low` is on the pengumbang and `high` is on the pengisep, whichever of them
-// measures higher today.
-pub data Pair { low: Reading, high: Reading }
+// measures higher today. A skipped pair can't be filed, but it's still part of the scale.
+pub data Pair { low: Reading, high: Reading, is_skipped: Bool = false }
 
 // Two rows have the same tone if its `key` is the same, however each spells it.
 pub data ToneName { spelling: Text, key: Text }

@@ -17,9 +17,9 @@ test "a spreadsheet's export is read, with its columns in any order" {
     == [Row { instrument: "jublag", key: "ding", pair: Pair { low: 28_025, high: 28_700 } }]
 }
 
-test "any two readings are read back as they were written" (pair: Pair) {
-  text = "{header}a,b,{Hertz.units(pair.low)},{Hertz.units(pair.high)}"
-  expect parse(text)[0].pair == pair
+test "any two readings are read back as they were written" (low: Reading, high: Reading) {
+  text = "{header}a,b,{Hertz.units(low)},{Hertz.units(high)}"
+  expect parse(text)[0].pair == Pair { low, high }
 }
 
 test "a pitch that's out of range or isn't a number is refused" {
@@ -115,17 +115,16 @@ test "a damaged file is read or refused, and never panics" (position: u16, new_b
 
 // The claims begin at the rows, so they wouldn't notice one that was lost or misnamed here.
 test "every row is read, in order, whatever the order of the columns" (
-  pairs: List<(Pair, Bool)>,
+  pairs: List<(Reading, Reading, Bool)>,
   seed: u64,
 ) {
   var order: List<Int> = [0, 1, 2, 3, 4], rng = random.new(seed)
   rng.shuffle(edit order)
   titles: List<Text> = ["instrument", "key", "low_hz", "high_hz", "notes"]
   var text = order.map(column => titles[column]).join(",") + "\n", expected = List<Row>()
-  for i, (pair, follows_gap) in pairs {
-    row = Row { instrument: "Gangsa {i % 3}", key: "Ding {i / 3}", pair }
-    (low, high) = (Hertz.units(pair.low), Hertz.units(pair.high))
-    cells: List<Text> = [row.instrument, row.key, "{low}", "{high}", ""]
+  for i, (low, high, follows_gap) in pairs {
+    row = Row { instrument: "Gangsa {i % 3}", key: "Ding {i / 3}", pair: Pair { low, high } }
+    cells: List<Text> = [row.instrument, row.key, "{Hertz.units(low)}", "{Hertz.units(high)}", ""]
     if follows_gap { text += ",,,,\n\n" }
     text += order.map(column => cells[column]).join(",") + "\n"
     expected.push(row)

@@ -42,11 +42,11 @@ pub spec fn keeps_scale(job: Job, targets: [Target]) -> Bool {
   }
 }
 
-// Rules 3 and 4.
+// Rules 3, 4 and 9.
 pub spec fn fixes_or_leaves(job: Job, targets: [Target]) -> Bool {
   targets.size == job.pairs.size and every i, pair in job.pairs {
     if targets[i].is_in_tune {
-      job.limits.beats.is_even(targets[i])
+      not pair.is_skipped and job.limits.beats.is_even(targets[i])
     } else {
       is_untouched(pair, targets[i])
     }

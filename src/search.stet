@@ -73,7 +73,7 @@ fn scored(job: Job, take targets: List<Target>) -> Plan {
   Plan { targets, score: Score { left_out, filing } }
 }
 
-// Returns none if the pair can't be made even within the bands, nor left as it is.
+// Returns none if the pair can't be put in tune within the bands, nor left as it is.
 fn draft_pair(job: Job, pair: Pair, bands: Bands) -> Target? {
   require job.ruler.has(pair.low) and job.ruler.has(pair.high)
   claim if result is some(target) { fits(job, bands, pair, target) }
@@ -85,7 +85,9 @@ fn draft_pair(job: Job, pair: Pair, bands: Bands) -> Target? {
 
   lows = job.ruler.reached(pair.low, bands.low.least, bands.low.most)
   highs = job.ruler.reached(pair.high, bands.high.least, bands.high.most)
-  if cheapest(pair, lows, highs, job.limits.beats) is some(target) { return target }
+  if not pair.is_skipped and cheapest(pair, lows, highs, job.limits.beats) is some(target) {
+    return target
+  }
 
   if bands.can_leave_alone() { as_measured(pair) } else { none }
 }
@@ -113,10 +115,12 @@ fn draft_pairs(job: Job, bands: Bands) -> List<Target>? {
   targets
 }
 
+// A skipped pair gets no pitches, so that it's never put in tune.
 fn member_within(job: Job, pair: Pair, bands: Bands) -> Member {
   require job.ruler.has(pair.low) and job.ruler.has(pair.high)
   claim is_member(job, bands, pair, result)
 
+  if pair.is_skipped { return matching.left_out(pair) }
   lows = job.ruler.reached(pair.low, bands.low.least, bands.low.most)
   highs = job.ruler.reached(pair.high, bands.high.least, bands.high.most)
   Member { pair, lows, highs }
@@ -398,6 +402,13 @@ pub fn best_targets(job: Job) -> List<Target> {
   // No filing leaves the low partner level with the high one, or above it.
   claim every i, pair in job.pairs {
     rules.is_untouched(pair, result[i]) or result[i].low < result[i].high
+  }
+
+  // No key of a skipped pair is filed.
+  claim every i, pair in job.pairs {
+    if pair.is_skipped {
+      rules.is_untouched(pair, result[i]) and not result[i].is_in_tune
+    }
   }
 
   // No bronze is filed in vain: unless more pairs end up in tune, every key is left as it is.

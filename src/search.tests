@@ -67,6 +67,28 @@ test "with no leeway, keys a fifth apart aren't filed further than they need to 
     == [(24_980, 25_660), (37_470, 38_150)]
 }
 
+// Tunes as `tune` does, beside one skipped pair, which comes first in the result.
+fn tune_beside(skipped: (Int, Int), readings: [(Int, Int)], leeway: Int) -> List<Target> {
+  var pairs: List<Pair> = [Pair { low: skipped.0, high: skipped.1, is_skipped: true }]
+  pairs.append(readings.map(((low, high)) => Pair { low, high }))
+  beats = Beats { slowest: 700, fastest: 700 }
+  best_targets(without_tones(pairs, Limits { beats, max_move: 20 * cent, leeway: leeway * cent }))
+}
+
+test "a skipped pair isn't filed, and isn't in tune even if it's even" {
+  high = each(30_690, 30_700)
+  expect tune_beside((30_000, high), [(40_000, 40_600)], 10)
+    == [Target { low: 30_000, high, is_in_tune: false }, Target { low: 39_900, high: 40_600 }]
+}
+
+test "the other pairs keep their intervals to a skipped one" {
+  expect tune([(30_000, 30_600)], 20, 3) == [(29_900, 30_600)]
+  expect tune_beside((40_000, 40_700), [(30_000, 30_600)], 3)[1]
+    == Target { low: 29_949, high: 30_649 }
+  expect tune_beside((40_000, 40_700), [(30_000, 30_600)], 2)[1]
+    == Target { low: 30_000, high: 30_600, is_in_tune: false }
+}
+
 // The rest of this file is a model, which tries every plan. It's written from the rules, with
 // Stet's own logarithm, and calls nothing of the program's. Its keys are near 20 Hz, where a
 // centihertz is most of a cent, so that there are few plans.
@@ -97,7 +119,7 @@ fn Model.is_even(self, target: Target) -> Bool { @slowest <= target.high - targe
 fn Model.allows_last(self, targets: [Target]) -> Bool {
   pair = @pairs[targets.size - 1]
   target = targets[targets.size - 1]
-  if target.is_in_tune and not @is_even(target) { return false }
+  if target.is_in_tune and (pair.is_skipped or not @is_even(target)) { return false }
   if not target.is_in_tune and (target.low, target.high) != (pair.low, pair.high) { return false }
   if cents_between(pair.low, target.low).abs() > @max_move { return false }
   if cents_between(pair.high, target.high).abs() > @max_move { return false }
@@ -190,12 +212,13 @@ fn Model.earliest_in_tune(self, targets: [Target]) -> List<Target> {
   best
 }
 
-test "with tones, the search agrees with trying every plan" (seed: u64) {
+// Draws four pairs with tones, and skips those at these indexes.
+fn expect_best_with_tones(seed: u64, skipped: [Int]) {
   var rng = random.new(seed), pairs = List<Pair>(), tones = List<Int>()
-  for _ in 0..4 {
+  for i in 0..4 {
     tone = rng.below(2) * rng.below(4)
     low = 2020 + 250 * tone + rng.below(7)
-    pairs.push(Pair { low, high: low + 4 + rng.below(6) })
+    pairs.push(Pair { low, high: low + 4 + rng.below(6), is_skipped: skipped.has(i) })
     tones.push(tone)
   }
 
@@ -227,6 +250,20 @@ test "with tones, the search agrees with trying every plan" (seed: u64) {
   model.try_all(edit trial, edit best)
   (left_out, grams) = model.score(targets)
   expect left_out == best.0 and (grams - best.1).abs() < 1.0e-6
+}
+
+test "with tones, the search agrees with trying every plan" (seed: u64) {
+  expect_best_with_tones(seed, [])
+}
+
+type PairIndex = Int where 0 <= it < 4
+
+test "with pairs skipped, the search agrees with trying every plan" (
+  seed: u64,
+  first: PairIndex,
+  second: PairIndex,
+) {
+  expect_best_with_tones(seed, [first, second])
 }
 
 type Fundamental = Int where 5000 <= it <= 20_000

@@ -7,7 +7,7 @@ spec fn fits(job: Job, bands: Bands, pair: Pair, target: Target) -> Bool {
     and bands.low.least <= rules.interval(job, pair.low, target.low) <= bands.low.most
     and bands.high.least <= rules.interval(job, pair.high, target.high) <= bands.high.most
     and if target.is_in_tune {
-      job.limits.beats.is_even(target)
+      not pair.is_skipped and job.limits.beats.is_even(target)
     } else {
       rules.is_untouched(pair, target)
     }
