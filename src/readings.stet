@@ -33,6 +33,8 @@ ToneCell is csv.Csv
 
 pub type Hertz = Decimal(2)
 
+const no_pairs = "there are no pairs to tune"
+
 const separators = ascii_set(",\n")
 
 // Names are compared by the words that a table shows, since that's all that the tuner has to go by.
@@ -96,7 +98,10 @@ fn parse_row(cells: Cells, line: Int) -> Row {
   }
 }
 
-fn Row.name(self) -> (Text, Text) { (name_key(@instrument), name_key(@key)) }
+// Two rows are of one instrument if this is the same, however each spells it.
+pub fn Row.instrument_key(self) -> Text { name_key(@instrument) }
+
+fn Row.name(self) -> (Text, Text) { (@instrument_key(), name_key(@key)) }
 
 // Spreadsheets write an empty row as a line of commas, but the reader only skips an empty line.
 fn clear_empty_rows(text: Str) -> Text {
@@ -160,8 +165,52 @@ pub fn parse(text: Str, with_tones: Bool = false) -> List<Row> {
     }
   }
 
-  if rows.is_empty() { fail BadReadings { message: "there are no pairs to tune" } }
+  if rows.is_empty() { fail BadReadings { message: no_pairs } }
   rows
+}
+
+spec fn is_named(row: Row, instruments: [Text]) -> Bool {
+  any name in instruments { name_key(name) == row.instrument_key() }
+}
+
+// The rows of these instruments are skipped and have no tone, and nothing else has changed.
+pub spec fn are_marked(marked: [Row], rows: [Row], instruments: [Text]) -> Bool {
+  marked.size == rows.size and every i, row in rows {
+    marked[i]
+      == if is_named(row, instruments) {
+        Row { ..row, pair: Pair { ..row.pair, is_skipped: true }, tone: none }
+      } else {
+        row
+      }
+  }
+}
+
+// Marks the pairs of these instruments as skipped. Each then stands alone, so none has to match it.
+pub fn skip(rows: [Row], instruments: [Text]) -> List<Row> {
+  claim if succeeds { are_marked(result, rows, instruments) }
+  claim succeeds
+    == ((every name in instruments {
+      any row in rows { row.instrument_key() == name_key(name) }
+    }) and any row in rows { not row.pair.is_skipped and not is_named(row, instruments) })
+
+  in_file = Set.of(rows.map(row => row.instrument_key()))
+  for name in instruments {
+    if not in_file.has(name_key(name)) {
+      fail BadReadings { message: "--skip: the file has no instrument named \"{name}\"" }
+    }
+  }
+
+  skipped = Set.of(instruments.map(name => name_key(name)))
+  marked = rows.map(row => {
+    if skipped.has(row.instrument_key()) {
+      Row { ..row, pair: Pair { ..row.pair, is_skipped: true }, tone: none }
+    } else {
+      row
+    }
+  })
+
+  if marked.all(row => row.pair.is_skipped) { fail BadReadings { message: no_pairs } }
+  marked
 }
 
 spec fn have_same_tone(a: Row, b: Row) -> Bool {
