@@ -15,6 +15,7 @@ pub type Verdict =
   | out_of_reach     // Its keys can't move far enough.
   | unmatchable      // It could be made even, but not along with its tone's in-tune pairs.
   | held_by_scale    // Its keys could move far enough, but the leeway doesn't let them.
+  | skipped          // Its instrument isn't on the bench.
 
 fn is_within_reach(job: Job, pair: Pair) -> Bool {
   require job.ruler.has(pair.low) and job.ruler.has(pair.high)
@@ -51,7 +52,12 @@ pub spec fn is_true(verdict: Verdict, job: Job, targets: [Target], index: Int) -
   was_even = job.limits.beats.is_even(as_measured(pair))
   is_in_tune = targets[index].is_in_tune
   is_untouched = rules.is_untouched(pair, targets[index])
+  if pair.is_skipped {
+    return verdict is :skipped and not is_in_tune and is_untouched
+  }
+
   match verdict {
+    :skipped => false
     :already_even => is_in_tune and is_untouched
     :fixed => is_in_tune and not was_even
     :moved_for_scale =>
@@ -78,6 +84,7 @@ pub fn verdict(job: Job, targets: [Target], index: Int) -> Verdict {
   }
 
   (pair, target) = (job.pairs[index], targets[index])
+  if pair.is_skipped { return :skipped }
   if not target.is_in_tune {
     if not is_within_reach(job, pair) { return :out_of_reach }
     return if can_join_its_tone(job, targets, index) { :held_by_scale } else { :unmatchable }

@@ -20,6 +20,7 @@ data Entry { row: Row, target: Target, verdict: Verdict }
 // What a sheet says, before it's laid out. Each table is its lines, and each line is its cells.
 pub data Sheet {
   heading: Text,
+  skipped: List<Text>,  // the instruments that the heading's last line names
   crossed: List<List<Text>>,
   to_file: List<List<Text>>,
   left_out: List<List<Text>>,
@@ -50,6 +51,20 @@ fn heading(limits: Limits) -> Text {
   }
 
   text
+}
+
+fn skipped_instruments(rows: [Row]) -> List<Text> {
+  claim sheet_rules.names_skipped(result, rows)
+
+  var names = List<Text>(), named = Set<Text>()
+  for row in rows {
+    if row.pair.is_skipped and not named.has(row.instrument_key()) {
+      named.add(row.instrument_key())
+      names.push(row.instrument)
+    }
+  }
+
+  names
 }
 
 table why_filed(verdict: Verdict) -> Text {
@@ -128,7 +143,8 @@ fn pairs_noted(entries: [Entry], note: fn(Entry) -> Text?) -> List<List<Text>> {
 }
 
 fn crossing_warning(entry: Entry) -> Text? {
-  if entry.row.pair.low > entry.row.pair.high {
+  pair = entry.row.pair
+  if pair.low > pair.high and not pair.is_skipped {
     "low is above high: were they swapped?"
   } else {
     none
@@ -139,7 +155,7 @@ table why_left_alone(verdict: Verdict) -> Text? {
   :out_of_reach                       => "its keys may not move far enough"
   :unmatchable                        => "it can't be matched to its tone"
   :held_by_scale                      => "fixing it as well would bend the scale too far"
-  :already_even or :fixed             => none
+  :already_even or :fixed or :skipped => none
   :moved_for_scale or :moved_for_tone => none
 }
 
@@ -171,13 +187,14 @@ fn shared_tones(rows: [Row], job: Job, targets: [Target]) -> List<List<Text>> {
 
 fn summary(job: Job, entries: [Entry], targets: [Target]) -> Text {
   in_tune = targets.count(target => target.is_in_tune)
+  on_bench = job.pairs.count(pair => not pair.is_skipped)
   aim = if job.limits.unison is none { "beat evenly" } else { "beat evenly and match" }
   var nanograms = 0.0
   for entry in entries { nanograms += F64(filing_for(entry.row.pair, entry.target)) }
   (low_change, high_change) = search.interval_changes(job, targets)
   """
 
-    Pairs that will {aim}: {in_tune} of {entries.size}
+    Pairs that will {aim}: {in_tune} of {on_bench}
     Bronze to file off: about {grams(nanograms)} g
     Largest change to an interval: {in_cents(max(low_change, high_change))} cents
 
@@ -205,17 +222,25 @@ pub fn compose(rows: [Row], job: Job, targets: [Target]) -> Sheet {
   claim sheet_rules.lists_left_out(result.left_out, rows, job, targets)
   claim sheet_rules.lists_even(result.already_even, rows, job, targets)
   claim sheet_rules.lists_crossed(result.crossed, rows)
+  claim sheet_rules.names_skipped(result.skipped, rows)
 
-  // The tuner is never told both to file a pair and to leave it alone, and no pair is forgotten.
+  // The tuner is never told both to file a pair and to leave it alone, and no pair on the bench is
+  // forgotten. A skipped pair is in no table, so it's never filed.
   claim every row in rows {
     left_alone =
       sheet_rules.lines_for(result.left_out, row) + sheet_rules.lines_for(result.already_even, row)
-    left_alone == if result.to_file.any(line => sheet_rules.names_pair(line, row)) { 0 } else { 1 }
+    is_filed = result.to_file.any(line => sheet_rules.names_pair(line, row))
+    if row.pair.is_skipped {
+      not is_filed and left_alone == 0 and sheet_rules.lines_for(result.crossed, row) == 0
+    } else {
+      left_alone == if is_filed { 0 } else { 1 }
+    }
   }
 
   entries = entries_for(rows, job, targets)
   Sheet {
     heading: heading(job.limits),
+    skipped: skipped_instruments(rows),
     crossed: pairs_noted(entries, crossing_warning),
     to_file: keys_to_file(job, entries),
     left_out: pairs_noted(entries, entry => why_left_alone(entry.verdict)),
@@ -262,8 +287,15 @@ fn section(title: Str, columns: [(Text, unicode.Align)], rows: [List<Text>]) -> 
   "\n{title}\n" + unicode.format_table(lines, columns.map(((_, align)) => align))
 }
 
+// It's laid out as a table's cell, so that a name can't break the line or drive the terminal.
+fn skipped_line(instruments: [Text]) -> Text {
+  if instruments.is_empty() { return "" }
+  unicode.format_table([["Skipped, so leave alone: " + instruments.join(", ")]], [])
+}
+
 pub fn Sheet.text(self) -> Text {
   @heading
+    + skipped_line(@skipped)
     + section("MEASURE AGAIN BEFORE YOU FILE", pair_columns, @crossed)
     + section("TO FILE (raise at the ends, lower under the middle)", key_columns, @to_file)
     + section("CAN'T BE FIXED WITHIN YOUR LIMITS: LEAVE ALONE", pair_columns, @left_out)

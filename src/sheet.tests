@@ -2,9 +2,16 @@ import ./beating { Beats }
 import ./cents { cent }
 import ./matching { Unison }
 
-fn sheet_for(lines: Str, max_move: Int, leeway: Int, unison: Unison? = none) -> Text {
+fn sheet_for(
+  lines: Str,
+  max_move: Int,
+  leeway: Int,
+  unison: Unison? = none,
+  skip: [Text] = [],
+) -> Text {
   tone_column = if unison is none { "" } else { ",tone" }
-  rows = readings.parse("instrument,key,low_hz,high_hz{tone_column}\n{lines}", unison is not none)
+  parsed = readings.parse("instrument,key,low_hz,high_hz{tone_column}\n{lines}", unison is not none)
+  rows = readings.skip(parsed, skip)
   beats = Beats { slowest: 700, fastest: 700 }
   limits = Limits { beats, max_move: max_move * cent, leeway: leeway * cent, unison }
   job = Job(rows.map(row => row.pair), readings.tone_numbers(rows), limits)
@@ -85,4 +92,47 @@ test "the scale is blamed if the rest of the tone could safely move to meet a pa
 test "a pair needn't match the others that are left out of its tone" {
   sheet = sheet_for("a,1,300,307,dong\nb,1,305,312,dong\nc,1,295,302,dong", 20, 5, unison: 0)
   expect sheet.count("would bend the scale too far") == 2
+}
+
+test "a skipped pair is in no table or count, whatever its state" {
+  skipped = each("280,287", "280,286", "280,300", "287,280")
+  expect sheet_for("ugal,ding,{skipped}\njublag,dong,300,307", 20, 5, skip: ["ugal"]) == """
+    BENCH SHEET
+    Beat wanted: 7.00 Hz
+    A key may move 20.00 cents, and an interval may change 5.00.
+    Skipped, so leave alone: ugal
+
+    ALREADY EVEN: LEAVE ALONE
+    Instrument  Key   Low Hz  High Hz  Beat Hz
+    jublag      dong  300.00   307.00     7.00
+
+    Pairs that will beat evenly: 1 of 1
+    Bronze to file off: about 0.000 g
+    Largest change to an interval: 0.00 cents
+
+    """
+}
+
+test "skipped instruments are named once, ordered and spelled as they first appear" {
+  lines = "Ugal,1,280,287\njublag,1,280,287\nkantilan  B,1,280,287\nugal,2,300,307"
+  expect sheet_for(lines, 20, 5, skip: ["KANTILAN b", "ugal", "UGAL"]).lines()[3]
+    == "Skipped, so leave alone: Ugal, kantilan  B"
+}
+
+test "a skipped name can't break the heading or drive the terminal" {
+  name = "u\ngal\u{1b}[2J"
+  expect sheet_for("\"{name}\",1,280,287\njublag,1,280,287", 20, 5, skip: [name]).lines()[3]
+    == "Skipped, so leave alone: u\u{fffd}gal\u{fffd}[2J"
+}
+
+test "the scale that's blamed, and the largest change, include a skipped instrument" {
+  lines = "ugal,ding,280,287\njublag,dong,300,306"
+  expect sheet_for(lines, 20, 2, skip: ["ugal"]).contains("6.00  fixing it as well would bend")
+  expect sheet_for(lines, 20, 10, skip: ["ugal"]).ends_with("interval: 5.78 cents\n")
+}
+
+test "a tone isn't shared with a skipped pair" {
+  sheet = sheet_for("ugal,1,301,308,dong\njublag,1,300,307,dong", 20, 10, unison: 0, skip: ["ugal"])
+  expect not sheet.contains("TO FILE") and not sheet.contains("SHARED TONES")
+  expect sheet.contains("beat evenly and match: 1 of 1")
 }

@@ -85,10 +85,12 @@ pub spec fn lines_for(lines: [List<Text>], row: Row) -> Int {
   lines.count(line => names_pair(line, row))
 }
 
-// Rules 4 and 8: each pair that isn't in tune is listed once, with a reason that's true.
+// Rules 4 and 8: each pair on the bench that isn't in tune is listed once, with a true reason.
 pub spec fn lists_left_out(lines: [List<Text>], rows: [Row], job: Job, targets: [Target]) -> Bool {
   rows.size == targets.size
-    and (every i, row in rows { lines_for(lines, row) == once_if(not targets[i].is_in_tune) })
+    and (every i, row in rows {
+      lines_for(lines, row) == once_if(not targets[i].is_in_tune and not row.pair.is_skipped)
+    })
     and every line in lines {
       any i, row in rows {
         describes(line, row)
@@ -120,9 +122,33 @@ pub spec fn lists_even(lines: [List<Text>], rows: [Row], job: Job, targets: [Tar
 
 pub spec fn lists_crossed(lines: [List<Text>], rows: [Row]) -> Bool {
   (every row in rows {
-    lines_for(lines, row) == once_if(row.pair.low > row.pair.high)
+    lines_for(lines, row) == once_if(row.pair.low > row.pair.high and not row.pair.is_skipped)
   })
     and every line in lines {
       any row in rows { describes(line, row) }
     }
+}
+
+// The row at `index` is skipped, and no earlier row of its instrument is.
+pub spec fn is_first_skipped(rows: [Row], index: Int) -> Bool {
+  0 <= index < rows.size and rows[index].pair.is_skipped and every i in 0..index {
+    if rows[i].pair.is_skipped { rows[i].instrument_key() != rows[index].instrument_key() }
+  }
+}
+
+pub spec fn first_spellings(rows: [Row], count: Int) -> [Text] {
+  if not 0 < count <= rows.size { return [] }
+  earlier = first_spellings(rows, count - 1)
+  if is_first_skipped(rows, count - 1) { earlier + [rows[count - 1].instrument] } else { earlier }
+}
+
+// Rule 10: each skipped instrument is named once, ordered and spelled as it first appears.
+pub spec fn names_skipped(names: [Text], rows: [Row]) -> Bool {
+  names == first_spellings(rows, rows.size) and every row in rows {
+    if row.pair.is_skipped {
+      any other in rows {
+        other.instrument_key() == row.instrument_key() and names.has(other.instrument)
+      }
+    }
+  }
 }
