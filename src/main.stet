@@ -1,4 +1,5 @@
 // gamelan-tune FILE --beat HZ --max-move CENTS --leeway CENTS [--tolerance HZ] [--unison HZ]
+//   [--skip INSTRUMENT]...
 import cli
 import io
 import system
@@ -23,6 +24,7 @@ data Options {
   leeway: Cents,             // how much any interval of the scale may change
   tolerance: Tolerance = 0,  // how far a beat may be from --beat and still count as even
   unison: Unison?,           // how far apart keys of one tone may be; needs a tone column
+  skip: List<Text>,          // an instrument that isn't on the bench; may be given several times
 } where tolerance < beat, "--tolerance must be less than --beat, to keep the low partner lower"
 
 Options is cli.Cli {
@@ -31,7 +33,8 @@ Options is cli.Cli {
   max_move as "--max-move CENTS",
   leeway as "--leeway CENTS",
   tolerance as "--tolerance HZ",
-  unison as "--unison HZ"
+  unison as "--unison HZ",
+  skip as "--skip INSTRUMENT"
 }
 
 // The options are in hundredths of a hertz or of a cent, and the limits on cents are in millionths.
@@ -58,7 +61,9 @@ spec fn is_sheet_for(text: [u8], options: Options) -> Bool {
 spec fn were_read_from(rows: [readings.Row], options: Options) -> Bool {
   any io.read_text(path, _) returned contents {
     path == options.file.path() and any readings.parse(parsed, with_tones) returned found {
-      parsed == contents and with_tones == (options.unison is not none) and found == rows
+      parsed == contents
+        and with_tones == (options.unison is not none)
+        and readings.are_marked(rows, found, options.skip)
     }
   }
 }
@@ -74,20 +79,25 @@ fn Options.limits(self) -> Limits {
   }
 }
 
-// Prints the sheet, and returns whether every pair will be in tune.
+// Prints the sheet, and returns whether every pair on the bench will be in tune.
 fn advise(options: Options) -> Bool {
   claim before io.write_stdout(text) { is_sheet_for(text, options) }
   claim if succeeds {
-    io.write_stdout returned _ and any sheet.compose(_, _, targets) returned _ {
-      result == (rules.left_out_count(targets) == 0)
+    io.write_stdout returned _ and any sheet.compose(_, job, targets) returned _ {
+      result == rules.tunes_the_bench(job, targets)
     }
   }
 
-  rows = readings.parse(io.read_text(options.file.path()), options.unison is not none)
+  measured = readings.parse(io.read_text(options.file.path()), options.unison is not none)
+  rows = readings.skip(measured, options.skip)
   job = Job(rows.map(row => row.pair), readings.tone_numbers(rows), options.limits())
   targets = search.best_targets(job)
   io.write_stdout(sheet.compose(rows, job, targets).text())
-  targets.all(target => target.is_in_tune)
+  for i, pair in job.pairs {
+    if not pair.is_skipped and not targets[i].is_in_tune { return false }
+  }
+
+  true
 }
 
 fn report_error(message: Str) -> u8 {

@@ -352,3 +352,181 @@ test "--unison refuses a file with no tone column, or a tone twice on one instru
     }
   })
 }
+
+test "a skipped instrument isn't filed or counted" with scenarios {
+  file = """
+    instrument,key,low_hz,high_hz,tone
+    jegogan,1 ding,138.50,146.20,
+    jegogan,3 deng,164.40,171.40,
+    jublag,1 ding,278.00,285.00,
+    jublag,2 dong,297.40,305.00,
+    """
+  expected = """
+    BENCH SHEET
+    Beat wanted: 7.00 Hz
+    A key may move 20.00 cents, and an interval may change 10.00.
+    Skipped, so leave alone: jegogan
+
+    TO FILE (raise at the ends, lower under the middle)
+    Instrument  Key     Partner  Do     From Hz   To Hz  Cents  Grams       Beat Hz
+    jublag      2 dong  high     LOWER   305.00  304.40  -3.40  0.645  7.60 -> 7.00
+
+    ALREADY EVEN: LEAVE ALONE
+    Instrument  Key     Low Hz  High Hz  Beat Hz
+    jublag      1 ding  278.00   285.00     7.00
+
+    Pairs that will beat evenly: 2 of 2
+    Bronze to file off: about 0.645 g
+    Largest change to an interval: 3.40 cents
+
+    """
+  expect_sheet("--leeway 10 --skip jegogan", file, 0, expected)
+}
+
+test "a skipped instrument is found however it's spelled, and isn't measured again" with scenarios {
+  file = """
+    instrument,key,low_hz,high_hz,tone
+    Old Ugal,1 dong,148.50,150.90,
+    pemade,3 dung,412.20,419.20,
+    old ugal,9 dang,445.10,438.10,
+    pemade,4 dang,438.60,445.10,
+    """
+  expected = """
+    BENCH SHEET
+    Beat wanted: 7.00 Hz
+    A key may move 20.00 cents, and an interval may change 10.00.
+    Skipped, so leave alone: Old Ugal
+
+    TO FILE (raise at the ends, lower under the middle)
+    Instrument  Key     Partner  Do     From Hz   To Hz  Cents  Grams       Beat Hz
+    pemade      4 dang  low      LOWER   438.60  438.10  -1.97  0.260  6.50 -> 7.00
+
+    ALREADY EVEN: LEAVE ALONE
+    Instrument  Key     Low Hz  High Hz  Beat Hz
+    pemade      3 dung  412.20   419.20     7.00
+
+    Pairs that will beat evenly: 2 of 2
+    Bronze to file off: about 0.260 g
+    Largest change to an interval: 1.97 cents
+
+    """
+  expect_sheet("--leeway 10 --skip ' OLD  ugal'", file, 0, expected)
+}
+
+test "several instruments can be skipped, each by its whole name" with scenarios {
+  file = """
+    instrument,key,low_hz,high_hz,tone
+    jegogan,2 dong,148.50,150.90,
+    pemade,1 dong,298.00,304.70,
+    pemade B,1 dong,297.40,305.00,
+    kantilan,1 dong,598.50,604.90,
+    """
+  expected = """
+    BENCH SHEET
+    Beat wanted: 6.75 to 7.25 Hz
+    A key may move 20.00 cents, and an interval may change 10.00.
+    Skipped, so leave alone: pemade, kantilan
+
+    TO FILE (raise at the ends, lower under the middle)
+    Instrument  Key     Partner  Do     From Hz   To Hz  Cents  Grams       Beat Hz
+    pemade B    1 dong  high     LOWER   305.00  304.65  -1.98  0.376  7.60 -> 7.25
+
+    CAN'T BE FIXED WITHIN YOUR LIMITS: LEAVE ALONE
+    Instrument  Key     Low Hz  High Hz  Beat Hz
+    jegogan     2 dong  148.50   150.90     2.40  its keys may not move far enough
+
+    Pairs that will beat evenly: 1 of 2
+    Bronze to file off: about 0.376 g
+    Largest change to an interval: 1.98 cents
+
+    """
+  expect_sheet(
+    "--leeway 10 --tolerance 0.25 --skip kantilan --skip pemade --skip Kantilan",
+    file,
+    1,
+    expected,
+  )
+}
+
+test "shared tones go by the rows that aren't skipped" with scenarios {
+  file = """
+    instrument,key,low_hz,high_hz,tone
+    ugal,7 deng,329.00,336.00,DENG 2
+    ugal,6 dong,296.60,303.60,DONG 2
+    ugal,8 dung,413.30,420.30,DUNG 2
+    jublag,2 dong,297.40,305.00,dong 2
+    jublag,3 deng,330.00,337.00,deng 2
+    pemade,1 dong,298.60,305.60,dong 2
+    pemade,2 deng,330.30,337.30,deng 2
+    pemade,3 dung,412.20,419.20,dung 2
+    """
+  expected = """
+    BENCH SHEET
+    Beat wanted: 7.00 Hz
+    A key may move 20.00 cents, and an interval may change 10.00.
+    Keys of one tone may differ by 0.50 Hz.
+    Skipped, so leave alone: ugal
+
+    TO FILE (raise at the ends, lower under the middle)
+    Instrument  Key     Partner  Do     From Hz   To Hz  Cents  Grams       Beat Hz
+    jublag      2 dong  low      RAISE   297.40  298.00  +3.48  1.018  7.60 -> 7.00
+    pemade      1 dong  low      LOWER   298.60  298.50  -0.57  0.112  7.00 -> 7.00  matches its tone
+    pemade      1 dong  high     LOWER   305.60  305.50  -0.56  0.107  7.00 -> 7.00  matches its tone
+
+    ALREADY EVEN: LEAVE ALONE
+    Instrument  Key     Low Hz  High Hz  Beat Hz
+    jublag      3 deng  330.00   337.00     7.00
+    pemade      2 deng  330.30   337.30     7.00
+    pemade      3 dung  412.20   419.20     7.00
+
+    SHARED TONES AFTER FILING
+    Tone    In tune            Low Hz           High Hz
+    dong 2   2 of 2  298.00 to 298.50  305.00 to 305.50
+    deng 2   2 of 2  330.00 to 330.30  337.00 to 337.30
+
+    Pairs that will beat evenly and match: 5 of 5
+    Bronze to file off: about 1.237 g
+    Largest change to an interval: 4.06 cents
+
+    """
+  expect_sheet("--leeway 10 --unison 0.5 --skip ugal", file, 0, expected)
+}
+
+test "--skip refuses an unknown name, skipping everything, and a bad row that's skipped"
+    with scenarios {
+  cases = [
+    (
+      "pemade A,1 dong,298.6,305.6",
+      "--skip jublag --skip kantilan",
+      "--skip: the file has no instrument named \"kantilan\"",
+    ),
+    ("pemade,1 dong,298.6,305.6", "--skip pemade --skip jublag", "there are no pairs to tune"),
+    (
+      "pemade,1 dong,298.6,abc",
+      "--skip pemade",
+      "line 3: high_hz must be from 20 to 20000, with at most two decimals",
+    ),
+    ("Jublag,2 dong,298.6,305.6", "--skip jublag", "line 3: Jublag 2 dong is already on line 2"),
+  ]
+  with_tool(
+    () => for (row, options, complaint) in cases {
+      write_file("set.csv", "instrument,key,low_hz,high_hz\njublag,2 dong,297.4,305\n{row}\n")
+      expect run_command("set.csv --beat 7 --max-move 20 --leeway 10 {options}")
+        == CommandResult { exit_code: 2, stderr: "gamelan-tune: {complaint}\n" }
+    }
+  )
+}
+
+test "a skipped instrument still can't have a tone twice" with scenarios {
+  with_tool(() => {
+    write_file(
+      "x",
+      "instrument,key,low_hz,high_hz,tone\na,1,280,287,t\na,2,300,307,t\nb,1,280,287,t",
+    )
+    expect run_command("x --beat 7 --max-move 20 --leeway 10 --unison 0.5 --skip a")
+      == CommandResult {
+        exit_code: 2,
+        stderr: "gamelan-tune: line 3: a already has the tone t, on line 2\n",
+      }
+  })
+}

@@ -87,6 +87,12 @@ pub spec fn left_out_count(targets: [Target]) -> Int {
   targets.count(target => not target.is_in_tune)
 }
 
+// Every pair that isn't skipped ends up in tune.
+pub spec fn tunes_the_bench(job: Job, targets: [Target]) -> Bool {
+  targets.size == job.pairs.size
+    and every i, pair in job.pairs { pair.is_skipped or targets[i].is_in_tune }
+}
+
 pub spec fn total_bronze(job: Job, targets: [Target]) -> Int {
   count = min(job.pairs.size, targets.size)
   range_list(0, count).sum(i => bronze_for(job.pairs[i], targets[i]))
