@@ -93,9 +93,6 @@ def audit_reasons(sheet, pairs, tuned, peers, slowest, fastest, max_move, leeway
             assert any(gap(pairs[key], tuned[peer]) > unison for peer in peers[key])
         seen.update(marks)
 
-    crossed = [int(row[1]) for row in rows_under(sheet, "MEASURE AGAIN")]
-    assert crossed == [key for key, (low, high) in enumerate(pairs) if low > high]
-
 
 def pitch_range(pitches):
     return f"{min(pitches) / 100:.2f} to {max(pitches) / 100:.2f}" if pitches else "-"
@@ -111,9 +108,9 @@ def audit_shared_tones(sheet, groups, tuned, unfixable):
     assert rows_under(sheet, "SHARED TONES") == expected
 
 
-def audit_summary(sheet, pairs, tuned, even_count):
+def audit_summary(sheet, pairs, tuned, even_count, bench_count):
     count, bronze, change = (re.findall(r"[\d.]+", line) for line in sheet.splitlines()[-3:])
-    assert count == [str(even_count), str(len(pairs))]
+    assert count == [str(even_count), str(bench_count)]
     total = sum(grams(old[side], new[side]) for old, new in zip(pairs, tuned) for side in (0, 1))
     assert is_near_in_grams(bronze[0], total)
     assert -SLACK < interval_change(pairs, tuned) - float(change[0]) < 0.01 + SLACK
@@ -124,8 +121,9 @@ def is_near_in_grams(printed, exact):
     return abs(float(printed) - exact) <= 0.0005 + exact / 2500
 
 
-def audit(pairs, beat, tolerance, max_move, leeway, unison=None, tones=None):
-    """`pairs` has each pair's low and high pitch in centihertz."""
+def audit(pairs, beat, tolerance, max_move, leeway, unison=None, tones=None, skipped=()):
+    """`pairs` has each pair's low and high pitch in centihertz. Each is an instrument of its own,
+    and `skipped` has the indexes of those to skip."""
     tones = tones or [""] * len(pairs)
     with open("in.csv", "w") as file:
         file.write("instrument,key,low_hz,high_hz,tone\n")
@@ -134,13 +132,22 @@ def audit(pairs, beat, tolerance, max_move, leeway, unison=None, tones=None):
     options = f"--beat {beat} --tolerance {tolerance} --max-move {max_move} --leeway {leeway}"
     if unison is not None:
         options += f" --unison {unison}"
+    skips = [word for key in skipped for word in ("--skip", f"Pemade {key}")]
     run = subprocess.run(
-        [os.environ["PROGRAM"], "in.csv", *options.split()],
+        [os.environ["PROGRAM"], "in.csv", *options.split(), *skips],
         capture_output=True,
         text=True,
         timeout=PATIENCE if unison is None else PATIENCE_WITH_TONES,
     )
     assert run.stderr == "", run.stderr
+
+    # A skipped pair is named in the heading, and shares no tone. It stays in `pairs`, the scale.
+    names = ", ".join(f"pemade {key}" for key in sorted(skipped))
+    heading = run.stdout.split("\n\n")[0].splitlines()
+    expected = [f"Skipped, so leave alone: {names}"] if skipped else []
+    assert heading[3 if unison is None else 4 :] == expected
+    bench = [key for key in range(len(pairs)) if key not in skipped]
+    tones = ["" if key in skipped else tone for key, tone in enumerate(tones)]
 
     tuned = [list(pair) for pair in pairs]
     filed = set()
@@ -161,14 +168,18 @@ def audit(pairs, beat, tolerance, max_move, leeway, unison=None, tones=None):
 
     unfixable = [int(row[1]) for row in rows_under(run.stdout, "CAN'T BE FIXED")]
     even = [int(row[1]) for row in rows_under(run.stdout, "ALREADY EVEN")]
-    assert sorted([*filed, *unfixable, *even]) == list(range(len(pairs)))
-    for key, (low, high) in enumerate(tuned):
+    assert sorted([*filed, *unfixable, *even]) == bench
+    for key in bench:
+        low, high = tuned[key]
         is_even = abs(high - low - centihertz(beat)) <= centihertz(tolerance)
         if key not in unfixable:
             assert is_even
         elif not tones[key]:
             assert not is_even
     assert run.returncode == (1 if unfixable else 0)
+
+    crossed = [int(row[1]) for row in rows_under(run.stdout, "MEASURE AGAIN")]
+    assert crossed == [key for key in bench if pairs[key][0] > pairs[key][1]]
 
     groups = {}
     for key, tone in enumerate(tones):
@@ -185,7 +196,7 @@ def audit(pairs, beat, tolerance, max_move, leeway, unison=None, tones=None):
 
     slowest, fastest = (centihertz(beat) + sign * centihertz(tolerance) for sign in (-1, 1))
     audit_reasons(run.stdout, pairs, tuned, peers, slowest, fastest, max_move, leeway, widest_gap)
-    audit_summary(run.stdout, pairs, tuned, len(pairs) - len(unfixable))
+    audit_summary(run.stdout, pairs, tuned, len(bench) - len(unfixable), len(bench))
     return len(unfixable)
 
 
@@ -279,5 +290,34 @@ audit(crowd, beat=7, tolerance=0.25, max_move=20, leeway=10, unison=0.5, tones=[
 for unison in (0, 20_000):
     audit(extremes, 7, 0, 1200, 1200, unison, ["ding"] * 4)
     audit(extremes, 20_000, 19_999.99, 1200, 1200, unison, ["ding"] * 4)
+
+# Some instruments are skipped. If the rest all beat too slowly, they'd like to move as one.
+for _ in range(100):
+    size = rng.choice([2, 3, 10, 60])
+    audit(
+        gamelan(size, rng.choice([500, 700]), rng.choice([0, 100, 900])),
+        beat=7,
+        tolerance=rng.choice([0, 0.25]),
+        max_move=rng.choice([5, 20, 60]),
+        leeway=rng.choice([0, 0.5, 5, 15]),
+        skipped=rng.sample(range(size), rng.randint(1, size - 1)),
+    )
+
+for _ in range(40):
+    scatter, drift = rng.choice([2, 8, 15]), rng.choice([30, 150, 500])
+    audit(
+        [pair_near(step, scatter, drift) for step in STEPS],
+        beat=7,
+        tolerance=rng.choice([0, 0.25, 1]),
+        max_move=20,
+        leeway=rng.choice([3, 10]),
+        unison=rng.choice([0, 0.5, 2]),
+        tones=TONES,
+        skipped=rng.sample(range(len(STEPS)), rng.choice([1, 10, 50])),
+    )
+
+audit(gamelan(1000, 700, 200), 7, 0.1, 40, 10, skipped=range(0, 1000, 2))
+audit(many, 7, 0, 20, 10, 0.5, many_tones, skipped=range(0, len(many), 3))
+audit(extremes, 7, 0, 1200, 1200, 0, ["ding"] * 4, skipped=[0, 3])
 
 assert len(seen) == 5, f"every reason and mark should have come up, but only saw {seen}"
