@@ -63,6 +63,7 @@ spec fn were_read_from(rows: [readings.Row], options: Options) -> Bool {
     path == options.file.path() and any readings.parse(parsed, with_tones) returned found {
       parsed == contents
         and with_tones == (options.unison is not none)
+        and readings.has_instruments(found, options.skip)
         and readings.are_marked(rows, found, options.skip)
     }
   }
@@ -90,6 +91,7 @@ fn advise(options: Options) -> Bool {
 
   measured = readings.parse(io.read_text(options.file.path()), options.unison is not none)
   rows = readings.skip(measured, options.skip)
+  prove were_read_from(rows, options)
   job = Job(rows.map(row => row.pair), readings.tone_numbers(rows), options.limits())
   targets = search.best_targets(job)
   io.write_stdout(sheet.compose(rows, job, targets).text())

@@ -111,6 +111,9 @@ fn clear_empty_rows(text: Str) -> Text {
 
 fn parse_rows(text: Str, with_tones: Bool) -> List<Row> {
   claim if succeeds { has_distinct_names(result) }
+  claim if succeeds {
+    every row in result { not row.pair.is_skipped }
+  }
 
   cleared = clear_empty_rows(text)
   var reader = csv.named_reader(cleared, ',')
@@ -156,6 +159,9 @@ fn parse_rows(text: Str, with_tones: Bool) -> List<Row> {
 // The `tone` column is needed if `with_tones` is true, and otherwise it's ignored.
 pub fn parse(text: Str, with_tones: Bool = false) -> List<Row> {
   claim if succeeds { not result.is_empty() and has_distinct_names(result) }
+  claim if succeeds {
+    every row in result { not row.pair.is_skipped }
+  }
 
   rows = parse_rows(text, with_tones) catch e {
     match e {
@@ -171,6 +177,12 @@ pub fn parse(text: Str, with_tones: Bool = false) -> List<Row> {
 
 spec fn is_named(row: Row, instruments: [Text]) -> Bool {
   any name in instruments { name_key(name) == row.instrument_key() }
+}
+
+pub spec fn has_instruments(rows: [Row], instruments: [Text]) -> Bool {
+  every name in instruments {
+    any row in rows { row.instrument_key() == name_key(name) }
+  }
 }
 
 // The rows of these instruments are skipped and have no tone, and nothing else has changed.
@@ -189,9 +201,8 @@ pub spec fn are_marked(marked: [Row], rows: [Row], instruments: [Text]) -> Bool 
 pub fn skip(rows: [Row], instruments: [Text]) -> List<Row> {
   claim if succeeds { are_marked(result, rows, instruments) }
   claim succeeds
-    == ((every name in instruments {
-      any row in rows { row.instrument_key() == name_key(name) }
-    }) and any row in rows { not row.pair.is_skipped and not is_named(row, instruments) })
+    == (has_instruments(rows, instruments)
+      and any row in rows { not row.pair.is_skipped and not is_named(row, instruments) })
 
   in_file = Set.of(rows.map(row => row.instrument_key()))
   for name in instruments {

@@ -57,7 +57,18 @@ fn skipped_instruments(rows: [Row]) -> List<Text> {
   claim sheet_rules.names_skipped(result, rows)
 
   var names = List<Text>(), named = Set<Text>()
-  for row in rows {
+  for i, row in rows {
+    invariant names == sheet_rules.first_spellings(rows, i)
+    invariant every done in rows[..i] {
+      if done.pair.is_skipped { named.has(done.instrument_key()) }
+    }
+
+    invariant every key in named {
+      any done in rows[..i] {
+        done.pair.is_skipped and done.instrument_key() == key and names.has(done.instrument)
+      }
+    }
+
     if row.pair.is_skipped and not named.has(row.instrument_key()) {
       named.add(row.instrument_key())
       names.push(row.instrument)

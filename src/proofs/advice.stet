@@ -39,10 +39,11 @@ proof fn alone_it_matches(job: Job, targets: [Target], index: Int) {
   claim rules.matches_tones(job, rules.sparing(job, targets, index))
 }
 
-// So without a unison, "in tune" means even.
+// So without a unison, "in tune" means even, for a pair that isn't skipped.
 pub proof fn alone_it_is_in_tune_if_even(job: Job, targets: [Target], index: Int) {
   require rules.stands_alone(job, index) and rules.is_best(job, targets)
-  claim targets[index].is_in_tune == job.limits.beats.is_even(targets[index])
+  claim targets[index].is_in_tune
+    == (job.limits.beats.is_even(targets[index]) and not job.pairs[index].is_skipped)
 
   if job.limits.beats.is_even(targets[index]) and not targets[index].is_in_tune {
     alone_it_matches(job, targets, index)
