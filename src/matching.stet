@@ -111,17 +111,13 @@ fn Tone.lowest_windows(self) -> List<Window> {
   own = @members.map(member => member.lowest_window(@beats))
   var windows = copy own
   for i, a in own {
-    invariant every window in own { windows.has(window) }
     invariant every done in own[..i] {
       every b in own {
         if done.low > b.low { windows.has(higher(done, b)) }
       }
     }
 
-    spec before = windows
     for b in own {
-      invariant every window in before { windows.has(window) }
-
       if a.low > b.low and b.high > a.high { windows.push(Window { low: a.low, high: b.high }) }
     }
   }
@@ -201,12 +197,6 @@ fn Tone.cheaper_neighbor(
   }
 
   for low in -1..2 {
-    invariant every near: Window {
-      if step == 1 and distance(window, near) == 1 and near.low < window.low + low {
-        @costs_at_least(chosen, near, least)
-      }
-    }
-
     for high in -1..2 {
       if low == 0 and high == 0 { continue }
       neighbor = Window { low: window.low + low * step, high: window.high + high * step }
@@ -245,7 +235,6 @@ fn Tone.settle(self, choice: Choice) -> List<Target> {
       bronze(@pairs(), targets) <= bronze(@pairs(), rival)
     }
   } by {
-    fits_its_window(self, rival)
     cheapest_anywhere(self, choice.chosen, window, targets, window_of(rival), rival)
   }
 

@@ -102,7 +102,11 @@ fn draft_pairs(job: Job, bands: Bands) -> List<Target>? {
   var targets = List<Target>()
   for i, pair in job.pairs {
     invariant targets.size == i
+
+    // The targets so far fit the bands,
     invariant every j in 0..i { fits(job, bands, job.pairs[j], targets[j]) }
+
+    // and no plan within the bands does better for any of their pairs.
     invariant every rival: List<Target> {
       if all_fit(job, bands, rival) {
         every j in 0..i { is_as_good_for(job.pairs[j], targets[j], rival[j]) }

@@ -215,11 +215,6 @@ spec fn window_of(targets: [Target]) -> Window {
   }
 }
 
-proof fn fits_its_window(tone: Tone, targets: [Target]) {
-  require tone.allows(targets)
-  claim tone.all_fit(choice_of(targets), window_of(targets), targets)
-}
-
 spec fn lowered(target: Target, window: Window) -> Target {
   Target { low: min(target.low, window.low), high: min(target.high, window.high) }
 }
