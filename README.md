@@ -17,6 +17,7 @@ program.
 | `--leeway CENTS` | How much the interval between any two low keys, or any two high keys, may change |
 | `--tolerance HZ` | How far a beat may be from `--beat` and still count as even. It's 0 if left out |
 | `--unison HZ` | How far apart the low keys of one tone may be, and its high keys. If it's left out, tones aren't matched |
+| `--skip INSTRUMENT` | An instrument that isn't on your bench, to leave alone. It may be given several times |
 
 The file has a row for each pair of matching keys. `low_hz` is the pitch of the key on the lower
 instrument (pengumbang), and `high_hz` is its partner's (pengisep). The sample is made up.
@@ -37,7 +38,8 @@ Part of the sheet for the sample:
     jegogan     2 dong  148.50   150.90     2.40  its keys may not move far enough
     jublag      3 deng  330.00   341.60    11.60  fixing it as well would bend the scale too far
 
-It exits with 0 if every pair will be in tune, 1 if some can't be fixed, and 2 on an error.
+It exits with 0 if every pair that isn't skipped will be in tune, 1 if some can't be fixed, and 2 on
+an error.
 
 **Tune to the hertz, and not to the grams,** which are a rough estimate for comparing plans. A key is
 taken to weigh 1 kg at 300 Hz, and half as much for each octave up. Raising it by 1% takes 1/2% of
@@ -63,6 +65,18 @@ Without `--unison`, in tune just means even. With `--unison 0.5`, the sample's s
 
 The gap between two keys of one tone counts as an interval, so it can only close by `--leeway`.
 
+### Skipping an instrument
+Give `--skip` the whole name of an instrument that you can't file. A name that isn't in the file is
+refused. With `--skip kantilan --skip pemade`, the sample's heading ends with:
+
+    Skipped, so leave alone: pemade, kantilan
+
+Their pairs are in no table or count, and no pair has to match them. Their rows are still checked.
+
+**A skipped instrument is still part of the scale,** since it will be played with the others again.
+Its keys stay where they are, so no other key can move by more than `--leeway`. That can leave a pair
+unfixed which a file without those rows would fix.
+
 ### What can be slow
 A gamelan of 100 pairs takes well under a second, and 1,000 pairs about a second. The search is
 exact, so a leeway under a tenth of a cent, with a tolerance and moves of an octave, can take longer.
@@ -78,10 +92,13 @@ The proofs begin at the rows and options as they were read, and end at the cells
 tables. They hold for any readings and limits.
 
 **Proved of the plan** (src/rules.stet):
-- No key moves further than `--max-move`, and no interval changes by more than `--leeway`.
+- No key moves further than `--max-move`, and no interval changes by more than `--leeway`. That
+  includes the intervals to a skipped instrument's keys.
+- No key of a skipped pair moves, and it's never in tune.
 - Each pair either ends up in tune or isn't touched. One that's in tune beats at the wanted rate,
   with the low partner below, and is within `--unison` of every other in-tune pair of its tone.
-- A pair that stands alone, as all do without `--unison`, is in tune just when it ends up even.
+- A pair that stands alone, as all do without `--unison`, is in tune just when it ends up even and
+  isn't skipped.
 - No other choice of pitches from the table that keeps those rules puts more pairs in tune, or as
   many with less estimated filing. The estimate is the formula above, in whole nanograms for each
   0.01 Hz.
@@ -92,11 +109,16 @@ tables. They hold for any readings and limits.
 
 **Proved of the sheet** (src/sheet_rules.stet, src/main.stet):
 - It's made from that plan, for the rows that were read from your file and the limits that you gave.
-  No two rows have exactly the same name, and pairs are matched just if their tones were read as one.
+  No two rows have exactly the same name, and pairs are matched just if their tones were read as one and
+  neither is skipped.
+- A row is skipped just if its instrument's name compares equal to one given to `--skip`. There's no
+  sheet if one of those matches no row.
+- A skipped pair isn't in TO FILE, or any other table of pairs. The list of names for the heading has
+  each skipped instrument once, ordered and spelled as it first appears.
 - TO FILE has one line for each key that moves, and no others. Each has the right name, partner,
   RAISE or LOWER, pitches, cents and beats.
-- Every other pair is listed once, as already even if it's in tune, or else as one that can't be
-  fixed.
+- Every other pair that isn't skipped is listed once, as already even if it's in tune, or else as one
+  that can't be fixed.
 - "Its keys may not move far enough" is said only if no safe moves would make the pair even.
 - "It can't be matched to its tone" is said only if safe moves would make it even, but none would put
   it in tune along with its tone's in-tune pairs, whatever the leeway.
@@ -105,8 +127,8 @@ tables. They hold for any readings and limits.
 - Just the filed pairs that were already even have a mark. It's "keeps the scale" if to leave that
   pair alone, and follow the rest of the sheet, would break the leeway. Otherwise it's "matches its
   tone", and to leave it alone would put it too far from an in-tune pair of its tone.
-- MEASURE AGAIN lists just the pairs whose low partner measures above the high one.
-- After a sheet, the exit code is 0 if every pair will be in tune, and 1 if not.
+- MEASURE AGAIN lists just the pairs whose low partner measures above the high one, unless skipped.
+- After a sheet, the exit code is 0 if every pair that isn't skipped will be in tune, and 1 if not.
 
 **Checked on every run:** each figure in the table comes from glibc's `log2`, is rounded to a
 millionth of a cent, and has to give back its own pitch through `exp2`, to 3 parts in 10^10. It's
@@ -119,10 +141,13 @@ ratio, `--leeway 0` counts as two millionths of a cent, and is kept to about fou
 
 **Only tested:**
 - Reading the options' text, and turning the file into rows with none lost or changed.
-- Refusing names that differ only in case, spacing or invisible characters.
+- Refusing names that differ only in case, spacing or invisible characters, and taking such a
+  spelling for `--skip`.
+- The messages that refuse a `--skip`, and refusing to skip every instrument.
 - Reading such spellings of a tone as one, and refusing a tone that's twice on an instrument.
 - All of the table SHARED TONES AFTER FILING.
-- Laying out the cells under their titles, the sheet's heading and totals, and the grams it prints.
+- Laying out the cells under their titles, the sheet's heading with its line of skipped names, its
+  totals, and the grams it prints.
 - That `--leeway 0` finds the plans that keep the scale exactly.
 - That a good file gets a sheet, and not an error or a panic, and how long that takes.
 

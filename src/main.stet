@@ -24,7 +24,7 @@ data Options {
   leeway: Cents,             // how much any interval of the scale may change
   tolerance: Tolerance = 0,  // how far a beat may be from --beat and still count as even
   unison: Unison?,           // how far apart keys of one tone may be; needs a tone column
-  skip: List<Text>,          // an instrument that isn't on the bench; may be given several times
+  skip: List<Text>,          // an instrument that isn't on the bench, to leave alone
 } where tolerance < beat, "--tolerance must be less than --beat, to keep the low partner lower"
 
 Options is cli.Cli {
