@@ -1,0 +1,58 @@
+# Reviews
+
+## 2027-01-06, after `--skip` was added
+One bug, in comparing names. I found none in the plans. Every run below has
+`--beat 7 --max-move 20 --leeway 10`, and files are written as for `printf`.
+
+### Bug: a tab, a line break or a pasted direction mark makes a different name
+NOTES.md says that names ignore "invisible characters and the kind and number of spaces between
+words". These aren't ignored: a tab, a line break or U+2028 between words, and the invisible U+202A,
+U+202C and U+2068. A no-break space is. None of the cases below gets a warning. Worst first:
+
+1. **A key of a skipped instrument is filed,** against rule 9. With `--skip "old ugal"`:
+
+       instrument,key,low_hz,high_hz\nold ugal,1,280,286\nold\tugal,2,300,306\njublag,1,330,337\n
+
+   Both of the first two rows should be skipped, with nothing to file, and 1 of 1 even. The sheet says
+   `Skipped, so leave alone: old ugal`, and then `old�ugal  2  low  LOWER  300.00  299.00`, and 2 of 2.
+   So does a cell wrapped by hand, `"old\nugal"`. Likewise, `--skip ugal` misses a row whose
+   instrument is U+202A, `ugal`, U+202C.
+2. **Two pairs of one tone are said to match when they don't,** against rule 3. With `--unison 0.5`:
+
+       instrument,key,low_hz,high_hz,tone\nugal,1,280,287,dong 2\njublag,1,281,288,dong\t2\n
+
+   The jublag's keys should be lowered to 280.50 and 287.50, as they are with a space for the tab. The
+   sheet leaves them 1 Hz from the ugal's, says `beat evenly and match: 2 of 2`, and exits with 0. It
+   has no SHARED TONES, so nothing on it shows the odd spelling.
+3. **A key that's listed twice is filed twice.**
+
+       instrument,key,low_hz,high_hz\nugal,1 dong,280,286\nugal,1\tdong,280,286\n
+
+   It should be refused with `line 3: … is already on line 2`. TO FILE has a line for each row.
+4. **A tone of just U+202C isn't blank,** though NOTES.md says that one of only invisible characters
+   is. With `--unison 0.5`, two rows that have it, at 280/287 and 581/588, should each stand alone and
+   be in tune. The second gets `it can't be matched to its tone`, and the exit code is 1.
+
+### For the owner to decide
+These follow NOTES.md, but could hurt.
+- **A skipped instrument holds the scale** (the open question). With `ugal,1,280,287`,
+  `jegogan,1,140,145` and `--skip ugal`, the jegogan "would bend the scale too far". Without the ugal's
+  row it's fixed. The sheet doesn't say that the skipped instrument is the cause.
+- **A look-alike letter escapes `--skip`.** If one row spells `ugal` with a Cyrillic а, `--skip ugal`
+  prints `Skipped, so leave alone: ugal` above a line that files that row. Such names were settled as
+  different before there was a `--skip`. Should it refuse them, or warn?
+- **Ditto marks can still hide a row that lacks a pitch.** Under a `notes` column,
+  `a,1,280,286,"\na,2,300,,"\n` gives 1 of 1 and exit 0, and key 2 is never mentioned.
+- **A crossed pair is filed.** 1807/1800 is under MEASURE AGAIN, but also in TO FILE, to be lowered
+  by 14 Hz, and the exit code is 0. If the readings were only swapped, that spoils a good pair.
+
+### What I tried
+- 1,500 sets of two or three pairs against a separate search of every plan, with `--skip`, `--unison`
+  and a leeway of 0 by exact ratios. The count, the filing and the exit code agreed in all.
+- 24,000 made-up sets of up to 100 pairs, with skips, tones, tight leeways and mistyped readings. None
+  panicked or took over 1.3 s. 1,000 pairs took about 1 s, and 5,000 took 15.
+- Odd files: line endings, encodings, repeated and blank columns, short and long rows, stray quotes,
+  the same content twice, odd numbers, accents, a link, and the program's own sheet. A file that's cut
+  short inside its last number is read as that shorter number, which no reader of CSV could tell.
+- Odd `--skip` names (empty, with a comma or a dash, all of them), a full disk, and a missing
+  `main.foreign`.
