@@ -87,32 +87,36 @@ pairs on one tone are slow: 100 took up to 4 seconds, 200 up to 12, and twenty t
 So are very many tones: with six pairs on each, 1,000 pairs took 4 seconds, and 3,000 up to 30.
 
 ## How sure it is
-Targets are in steps of 0.01 Hz, and cents are read from a table of pitches that's made for each run.
-The proofs begin at the rows and options as they were read, and end at the cells of the sheet's
-tables. They hold for any readings and limits.
+Targets are in steps of 0.01 Hz, and cents are read from a ruler: a list of pitches and their cents
+that's made for each run. The proofs begin at the rows and options as they were read, and end at the
+cells of the sheet's tables. They hold for any readings and limits.
+
+**Which spellings count as one name is only tested,** for instruments, keys and tones alike, and every
+rule below about skipping, tones or a key's name relies on it. Today a tab, a line break or a pasted
+direction mark in a name can make it a different name (see REVIEWS.md). Such a row escapes `--skip`,
+isn't matched to its tone, or lets a key be listed twice.
 
 **Proved of the plan** (src/rules.stet):
-- No key moves further than `--max-move`, and no interval changes by more than `--leeway`. That
-  includes the intervals to a skipped instrument's keys.
+- No key moves further than `--max-move`. No interval between two low keys, or two high keys, changes
+  by more than `--leeway`, even if one of them is skipped.
 - No key of a skipped pair moves, and it's never in tune.
 - Each pair either ends up in tune or isn't touched. One that's in tune beats at the wanted rate,
   with the low partner below, and is within `--unison` of every other in-tune pair of its tone.
-- A pair that stands alone, as all do without `--unison`, is in tune just when it ends up even and
-  isn't skipped.
-- No other choice of pitches from the table that keeps those rules puts more pairs in tune, or as
-  many with less estimated filing. The estimate is the formula above, in whole nanograms for each
-  0.01 Hz.
+- A pair that shares no tone and isn't skipped is in tune exactly when it ends up even. Without
+  `--unison`, no pair shares a tone.
+- No other plan that keeps those rules puts more pairs in tune, or as many with less estimated filing.
+  The estimate is the formula above, in whole nanograms for each 0.01 Hz.
+- The search overlooks no pitch: the ruler has every step that's within `--max-move` of a key.
 - Where the final pitches leave a choice of which pairs are in tune, the earliest are chosen.
-- The table has every pitch that's within `--max-move` of a key, by the exact definition of a cent.
 - Nothing is filed unless more pairs end up in tune than were before.
 - The search can't go on forever, though it can be slow.
 
 **Proved of the sheet** (src/sheet_rules.stet, src/main.stet):
 - It's made from that plan, for the rows that were read from your file and the limits that you gave.
-  No two rows have exactly the same name, and pairs are matched just if their tones were read as one and
-  neither is skipped.
-- A row is skipped just if its instrument's name compares equal to one given to `--skip`. There's no
-  sheet if one of those matches no row.
+- No two rows have exactly the same instrument and key.
+- With `--unison`, two pairs share a tone exactly when their tones have one name and neither is skipped.
+- The rows of the instruments that you name with `--skip` are skipped, and no others. There's no sheet
+  if one of those names isn't in the file.
 - A skipped pair isn't in TO FILE, or any other table of pairs. The list of names for the heading has
   each skipped instrument once, ordered and spelled as it first appears.
 - TO FILE has one line for each key that moves, and no others. Each has the right name, partner,
@@ -122,15 +126,15 @@ tables. They hold for any readings and limits.
 - "Its keys may not move far enough" is said only if no safe moves would make the pair even.
 - "It can't be matched to its tone" is said only if safe moves would make it even, but none would put
   it in tune along with its tone's in-tune pairs, whatever the leeway.
-- "Fixing it as well would bend the scale too far" is said only if safe moves would do that, but not
-  without breaking the leeway or giving up a pair that the plan puts in tune.
-- Just the filed pairs that were already even have a mark. It's "keeps the scale" if to leave that
-  pair alone, and follow the rest of the sheet, would break the leeway. Otherwise it's "matches its
-  tone", and to leave it alone would put it too far from an in-tune pair of its tone.
+- "Fixing it as well would bend the scale too far" is said only if safe moves could put the pair in
+  tune, but not without breaking the leeway or giving up another pair that's in tune.
+- A filed pair has a mark exactly when it was already even. "Keeps the scale" means that leaving
+  just this pair unfiled would break the leeway. "Matches its tone" means that it wouldn't, but this
+  pair would then be too far from an in-tune pair of its tone.
 - MEASURE AGAIN lists just the pairs whose low partner measures above the high one, unless skipped.
 - After a sheet, the exit code is 0 if every pair that isn't skipped will be in tune, and 1 if not.
 
-**Checked on every run:** each figure in the table comes from glibc's `log2`, is rounded to a
+**Checked on every run:** each figure on the ruler comes from glibc's `log2`, is rounded to a
 millionth of a cent, and has to give back its own pitch through `exp2`, to 3 parts in 10^10. It's
 proved that no sheet is printed unless every figure passed. `exp2` itself is trusted. The C code runs
 in a sandbox, and does nothing else.
@@ -141,16 +145,14 @@ ratio, `--leeway 0` counts as two millionths of a cent, and is kept to about fou
 
 **Only tested:**
 - Reading the options' text, and turning the file into rows with none lost or changed.
-- Refusing names that differ only in case, spacing or invisible characters, and taking such a
-  spelling for `--skip`.
 - The messages that refuse a `--skip`, and refusing to skip every instrument.
-- Reading such spellings of a tone as one, and refusing a tone that's twice on an instrument.
+- Refusing a tone that's twice on an instrument.
 - All of the table SHARED TONES AFTER FILING.
 - Laying out the cells under their titles, the sheet's heading with its line of skipped names, its
   totals, and the grams it prints.
 - That `--leeway 0` finds the plans that keep the scale exactly.
 - That a good file gets a sheet, and not an error or a panic, and how long that takes.
 
-The tests compare the search with trying every plan on small gamelans, and the table with another
+The tests compare the search with trying every plan on small gamelans, and the ruler with another
 logarithm. They also follow printed sheets to the letter, and check the gamelan that results and the
 reasons that were given.
