@@ -56,3 +56,56 @@ These follow NOTES.md, but could hurt.
   short inside its last number is read as that shorter number, which no reader of CSV could tell.
 - Odd `--skip` names (empty, with a comma or a dash, all of them), a full disk, and a missing
   `main.foreign`.
+
+## 2027-01-06, a second review of the same code
+One small bug, in reading the header. I found none in the plans. The bug above is still there.
+Runs have `--beat 7 --max-move 20 --leeway 10` unless they say otherwise.
+
+### Bug (small): two columns that aren't used can't have one name
+
+    instrument,key,low_hz,high_hz,notes,notes\nugal,1,280,286,x,y\n
+
+NOTES.md says that other columns are ignored, so this should get a sheet that lowers 280 to 279, as it
+does if both titles are blank. The program exits with 2, and says `two columns have the same name, on
+line 1`, without the name. So does `notes,Notes`, and `tone,tone` without `--unison`.
+
+### For the owner to decide
+- **A second run spends the leeway again.** Follow the sample's sheet for `--leeway 5`, enter the new
+  pitches, and run it again to check the work. It files six more keys, and puts three more pairs in
+  tune. An interval has then changed by 8.22 cents from the first readings. `--max-move` starts afresh
+  too. Of 339 made-up sets, 77 got more filing on a second run. Each sheet is right for its own file,
+  but neither it nor README.md warns of this.
+- **With `--skip`, a key can be filed away from a skipped key that it matches.** The ticket allows it.
+  Give `ugal` and `jublag` 281/288, and `pemade` 280/287, all on one tone. With `--unison 0 --skip
+  ugal`, the jublag is lowered to 280/287, marked "matches its tone", and is then 1 Hz from the ugal.
+- **A ditto mark that a spreadsheet saved is taken for a name.** It's `""""` in the file. With
+  `ugal,1,280,286`, then `"""",2,300,306`, and `--skip ugal`, key 2 is filed, under the instrument `"`.
+  With `--unison 0.5`, 280/287 on `dong` and 281/288 on a ditto "match: 2 of 2", with exit 0.
+- **A limit that's given twice takes its last value.** `--max-move 5 --max-move 50` lowers the low key
+  of 280/283 by 24.91 cents, with no warning.
+- **65 pairs can take 50 seconds,** where README.md's slowest took under two. It takes `--unison`, a
+  tolerance, and a few keys that are nearly a whole leeway from their tone. The file that this Python
+  prints takes 50 s with `--beat 7 --max-move 30 --leeway 30 --unison 0.5 --tolerance 2`, 10 s with a
+  tolerance of 0.5, and 0.2 s with none. I built it to be slow, and found none that took minutes, so I
+  don't count it as a bug. Of 64,000 lifelike sets drawn at random, 19 took over 2 s, and the slowest 11.
+
+      off = {('kantilan B', 5): -18.5, ('kantilan B', 7): -21.9, ('kantilan B', 8): 27.4,
+             ('kantilan A', 9): 29.1, ('kantilan A', 10): 36.9}
+      print('instrument,key,low_hz,high_hz,tone')
+      for name, first, keys in [('jegogan', 0, 5), ('jublag', 5, 5), ('penyacah', 10, 5),
+          ('ugal', 1, 10), ('pemade A', 6, 10), ('pemade B', 6, 10),
+          ('kantilan A', 11, 10), ('kantilan B', 11, 10)]:
+        for key, n in enumerate(range(first, first + keys), 1):
+          hz = [139, 149, 165, 206, 219][n % 5] * 2 ** (n // 5) + off.get((name, key), 0)
+          print(f'{name},{key},{hz:.1f},{hz + 7:.1f},{n}')
+
+### What I tried
+- Those 64,000 sets of up to 65 pairs, with exact ties, readings in whole hertz, whole instruments
+  that are sharp or flat, a new beat rate, and moves of up to an octave. None panicked or was refused.
+  Then I changed the slowest, a little at a time, to make them slower.
+- Following the sheets of 339 sets, and running again. Every first sheet kept both limits, by another
+  logarithm.
+- The ends of every range at once: 20 and 20,000 Hz, a beat of 20,000, and moves of exactly an octave.
+- Options that are repeated, empty, shortened or huge, and `--skip` with two names or none.
+- Columns whose names resemble the real ones, a row that's commented out, and `-` for a tone. The
+  last two are read as ordinary names, which the sheet shows.
