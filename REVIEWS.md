@@ -58,7 +58,7 @@ These follow NOTES.md, but could hurt.
   `main.foreign`.
 
 ## 2027-01-06, a second review of the same code
-One small bug, in reading the header. I found none in the plans. The bug above is still there.
+Two small bugs, in reading the header. I found none in the plans. The bug above is still there.
 Runs have `--beat 7 --max-move 20 --leeway 10` unless they say otherwise.
 
 ### Bug (small): two columns that aren't used can't have one name
@@ -68,6 +68,14 @@ Runs have `--beat 7 --max-move 20 --leeway 10` unless they say otherwise.
 NOTES.md says that other columns are ignored, so this should get a sheet that lowers 280 to 279, as it
 does if both titles are blank. The program exits with 2, and says `two columns have the same name, on
 line 1`, without the name. So does `notes,Notes`, and `tone,tone` without `--unison`.
+
+### Bug (small): an empty row above the header is refused if its cells are quoted
+
+    "","","",""\n"instrument","key","low_hz","high_hz"\n"ugal","1","280","286"\n
+
+NOTES.md says that empty rows are ignored, so this should get that same sheet. It does if the empty row
+is `,,,`, or is below the header. The program exits with 2, and says `instrument: there's no column with
+this name (no field matches '' or '' or '' or some more), on line 2`, though line 2 has that column.
 
 ### For the owner to decide
 - **A second run spends the leeway again.** Follow the sample's sheet for `--leeway 5`, enter the new
@@ -88,6 +96,7 @@ line 1`, without the name. So does `notes,Notes`, and `tone,tone` without `--uni
   prints takes 50 s with `--beat 7 --max-move 30 --leeway 30 --unison 0.5 --tolerance 2`, 10 s with a
   tolerance of 0.5, and 0.2 s with none. I built it to be slow, and found none that took minutes, so I
   don't count it as a bug. Of 64,000 lifelike sets drawn at random, 19 took over 2 s, and the slowest 11.
+  The times vary: the run of 50 s took 27 when it was repeated in a later session.
 
       off = {('kantilan B', 5): -18.5, ('kantilan B', 7): -21.9, ('kantilan B', 8): 27.4,
              ('kantilan A', 9): 29.1, ('kantilan A', 10): 36.9}
@@ -109,3 +118,6 @@ line 1`, without the name. So does `notes,Notes`, and `tone,tone` without `--uni
 - Options that are repeated, empty, shortened or huge, and `--skip` with two names or none.
 - Columns whose names resemble the real ones, a row that's commented out, and `-` for a tone. The
   last two are read as ordinary names, which the sheet shows.
+- Octave dots, accents and Balinese script in keys and tones, which all stay distinct. `C` and `c` are
+  one tone, as NOTES.md says, and SHARED TONES shows it.
+- Decimal commas, thousands separators, a space before a quote, and partners of the same pitch.
