@@ -530,3 +530,87 @@ test "a skipped instrument still can't have a tone twice" with scenarios {
       }
   })
 }
+
+test "a tab, a line break or a direction mark doesn't let a row escape --skip" with scenarios {
+  file = """
+    instrument,key,low_hz,high_hz
+    "old
+    ugal",5 ding,278,285
+    old ugal,6 dong,297,303
+    old\tugal,7 deng,330,336
+    \u{202a}old ugal\u{202c},8 dung,412,418
+    old\u{2028}ug\u{2068}al,9 dang,438,444
+    jegogan,1\tding,138.5,146.5
+    \u{202a}jegogan\u{202c},"2\r
+    dong",148.5,156.5
+    """
+  expected = """
+    BENCH SHEET
+    Beat wanted: 7.00 Hz
+    A key may move 20.00 cents, and an interval may change 10.00.
+    Skipped, so leave alone: old ugal
+
+    TO FILE (raise at the ends, lower under the middle)
+    Instrument  Key     Partner  Do     From Hz   To Hz  Cents  Grams       Beat Hz
+    jegogan     1 ding  low      RAISE   138.50  138.66  +1.99  1.251  8.00 -> 7.00
+    jegogan     1 ding  high     LOWER   146.50  145.66  -9.95  3.914  8.00 -> 7.00
+    jegogan     2 dong  low      RAISE   148.50  148.60  +1.16  0.680  8.00 -> 7.00
+    jegogan     2 dong  high     LOWER   156.50  155.60  -9.98  3.675  8.00 -> 7.00
+
+    Pairs that will beat evenly: 2 of 2
+    Bronze to file off: about 9.520 g
+    Largest change to an interval: 9.98 cents
+
+    """
+  expect_sheet("--leeway 10 --skip 'Old\tUgal'", file, 0, expected)
+}
+
+test "a tone with a tab is matched, and one of just a direction mark is blank" with scenarios {
+  file = """
+    instrument,key,low_hz,high_hz,\u{202a}tone\u{202c}
+    ugal,1,280,287,dong\t2
+    jublag,1,281,288,dong 2
+    ugal,2,330,337,\u{202c}
+    pemade,6,581,588,\u{202c}
+    """
+  expected = """
+    BENCH SHEET
+    Beat wanted: 7.00 Hz
+    A key may move 20.00 cents, and an interval may change 10.00.
+    Keys of one tone may differ by 0.50 Hz.
+
+    TO FILE (raise at the ends, lower under the middle)
+    Instrument  Key  Partner  Do     From Hz   To Hz  Cents  Grams       Beat Hz
+    jublag      1    low      LOWER   281.00  280.50  -3.08  0.633  7.00 -> 7.00  matches its tone
+    jublag      1    high     LOWER   288.00  287.50  -3.00  0.603  7.00 -> 7.00  matches its tone
+
+    ALREADY EVEN: LEAVE ALONE
+    Instrument  Key  Low Hz  High Hz  Beat Hz
+    ugal        1    280.00   287.00     7.00
+    ugal        2    330.00   337.00     7.00
+    pemade      6    581.00   588.00     7.00
+
+    SHARED TONES AFTER FILING
+    Tone    In tune            Low Hz           High Hz
+    dong 2   2 of 2  280.00 to 280.50  287.00 to 287.50
+
+    Pairs that will beat evenly and match: 4 of 4
+    Bronze to file off: about 1.236 g
+    Largest change to an interval: 3.08 cents
+
+    """
+  expect_sheet("--leeway 10 --unison 0.5", file, 0, expected)
+}
+
+fn expect_refusal(options: Str, file: Str, complaint: Str) {
+  with_tool(() => {
+    write_file("set.csv", file)
+    expect run_command("set.csv --beat 7 --max-move 20 --leeway 10 {options}")
+      == CommandResult { exit_code: 2, stderr: "gamelan-tune: {complaint}\n" }
+  })
+}
+
+test "a key can't be listed again with a tab for its space" with scenarios {
+  file = "instrument,key,low_hz,high_hz\nugal,1 dong,280,286\nugal,1\tdong,280,286\n"
+  expect_refusal("", file, "line 3: ugal 1\tdong is already on line 2")
+}
