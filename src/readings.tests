@@ -55,41 +55,73 @@ test "a name that prints as nothing is blank" {
   expect complaint("{header}jublag,\u{200b},280,286") == "line 2: key is blank"
 }
 
-// The characters with a Unicode property, apart from those that a sheet refuses to print.
-fn printed_chars(property: Str) -> List<Char> {
+fn chars_with(property: Str) -> List<Char> {
   ranges = unicode.property_ranges(property) else panic("that's a property")
   var chars = List<Char>()
   for range in ranges.chunks(2) {
     for code in range[0]..=range[1] {
-      if Char.of(u32(code)) is some(c) and not c.is_unsafe_to_print() { chars.push(c) }
+      if Char.of(u32(code)) is some(c) { chars.push(c) }
     }
   }
 
   chars
 }
 
+fn blank_chars() -> List<Char> {
+  chars_with("Default_Ignorable_Code_Point") + chars_with("White_Space")
+}
+
+// The name with each invisible character all through it, and with each kind of space.
+fn spellings_of(name: Str) -> List<Text> {
+  var spellings = List<Text>()
+  for c in chars_with("Default_Ignorable_Code_Point") {
+    spellings.push("{c} " + unicode.nfd(name).char_list().map(seen => "{seen}{c}").join(""))
+  }
+
+  for space in chars_with("White_Space").map(c => "{c}") + ["\r\n"] {
+    spellings.extend([" {name} ".replace(" ", space), name.replace(" ", space + space)])
+  }
+
+  spellings
+}
+
 test "a name is what can be seen of it, wherever it's used" {
-  unseen = printed_chars("Default_Ignorable_Code_Point")
-  spaces = printed_chars("White_Space")
-  var spellings = List<(Text, Text)>()
-  for c in unseen {
-    spellings.extend([("1 ding", "{c} 1 {c} di{c}ng{c}"), ("é", "e{c}\u{301}")])
-  }
+  // Wrapped at its spaces, this has a line that looks like an empty row.
+  name = "1 , dèng"
+  for spelling in spellings_of(name) {
+    (plain, odd) = ("\"{name}\"", "\"{spelling}\"")
+    expect complaint("{header}{plain},a,280,286\n{odd},a,281,288").ends_with("already on line 2")
+    expect complaint("{header}a,{odd},280,286\na,{plain},281,288").ends_with("already on line 2")
 
-  for c in spaces {
-    spellings.extend([("1 ding", "{c}1{c}ding{c}"), ("1 ding", "1{c}{c}ding")])
+    lines = "{plain},1,280,286,a\n{odd},2,300,306,{odd}\nb,1,300,306,{plain}"
+    rows = parse(tone_header + lines, with_tones: true)
+    expect tone_numbers(rows) == [0, 1, 1]
+    expect skip(rows, [name]).map(row => row.pair.is_skipped) == [true, true, false]
+    expect skip(rows, [spelling]) == skip(rows, [name])
   }
+}
 
-  for (name, spelling) in spellings {
-    expect complaint("{header}{name},a,280,286\n{spelling},a,281,288").ends_with("on line 2")
-    expect complaint("{header}a,{spelling},280,286\na,{name},281,288").ends_with("on line 2")
-  }
-
-  for c in unseen + spaces {
-    expect complaint("{header}{c} {c},a,280,286") == "line 2: instrument is blank"
-    expect complaint("{header}a,{c},280,286") == "line 2: key is blank"
-    expect complaint("instrument,key,low_hz,high_hz,low_hz{c}\na,b,300,306,200")
+test "a title is what can be seen of it" {
+  for title in spellings_of("low_hz") {
+    expect parse("instrument,key,\"{title}\",high_hz\na,b,300,306")[0].pair.low == 30_000
+    expect complaint("instrument,key,low_hz,high_hz,\"{title}\"\na,b,300,306,200")
       == "two columns have the same name, on line 1"
+  }
+}
+
+test "a name with nothing to see is blank, wherever it's used" {
+  for c in blank_chars() {
+    expect complaint("{header}\"{c} {c}\",a,280,286") == "line 2: instrument is blank"
+    expect complaint("{header}a,\"{c}\",280,286") == "line 2: key is blank"
+    expect parse("{tone_header}a,b,280,286,\"{c}\"", with_tones: true)[0].tone is none
+    expect parse("{c},\n{header}\"{c}\",,,\na,b,280,286").size == 1
+  }
+}
+
+test "a hidden row is noticed, whatever can't be seen in it" {
+  for c in blank_chars() {
+    expect complaint("{header}\",1,280{c},286\n\",2,300,306")
+      == "line 2: a quote mark hides the next row inside a cell"
   }
 }
 

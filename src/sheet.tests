@@ -75,6 +75,42 @@ test "a name can't break the sheet's lines or drive the terminal" {
   expect sheet.contains("jub\u{fffd}lag") and not sheet.contains("\u{1b}")
 }
 
+// Each kind of name has `gap` inside it, in the heading and in every table.
+fn sheet_with_gap(gap: Str) -> Text {
+  lines = """
+    "a{gap}a",1,280,287,
+    "b{gap}b","1{gap}1",300,306,"t{gap}t"
+    "c{gap}c","1{gap}1",299,306,"t{gap}t"
+    "c{gap}c","2{gap}2",350,330,
+    """
+  sheet_for(lines, 20, 10, unison: 50, skip: ["a{gap}a"])
+}
+
+test "each tab or line break in a name shows as one space" {
+  gap = each("\t", "\n", "\r", "\r\n", "\u{b}", "\u{c}", "\u{85}", "\u{2028}", "\u{2029}")
+  expect sheet_with_gap(gap) == sheet_with_gap(" ")
+  expect sheet_with_gap("{gap} {gap}\r\n") == sheet_with_gap("    ")
+}
+
+test "direction marks in a name are left out" {
+  plain = sheet_with_gap("")
+  embeddings = "\u{202a}\u{202b}\u{202c}\u{202d}\u{202e}"
+  for mark in "\u{61c}\u{200e}\u{200f}{embeddings}\u{2066}\u{2067}\u{2068}\u{2069}".chars {
+    expect sheet_with_gap("{mark}") == plain
+  }
+}
+
+test "another control character shows as U+FFFD, and another space as itself" {
+  (typed, shown) = each(
+    ("\u{0}", "\u{fffd}"),
+    ("\u{1c}", "\u{fffd}"),
+    ("\u{9b}", "\u{fffd}"),
+    ("\u{a0}\u{200d}", "\u{a0}\u{200d}"),
+  )
+
+  expect sheet_with_gap(typed) == sheet_with_gap("#").replace("#", shown)
+}
+
 test "a good pair that's filed for its tone's sake is pointed out" {
   sheet = sheet_for("ugal,dong,300,307,dong\njublag,dong,301,308,dong", 20, 10, unison: 50)
   noted = sheet.lines().filter(line => line.ends_with("7.00 -> 7.00  matches its tone"))
