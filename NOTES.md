@@ -18,6 +18,8 @@
 9. No key of a skipped instrument is ever filed.
 10. Every pair of the other instruments is on the sheet, and every skipped instrument is named in its
     heading.
+11. Another kind of white space between a name's words, or an invisible character in a name, never
+    changes what's skipped, matched, filed or refused.
 
 ## Other rules that a user would notice
 - A pair is two matching keys. One hopeless pair doesn't stop the rest of its instruments from being
@@ -40,9 +42,12 @@
 - Where the same final pitches leave a choice of which pairs are in tune, the first row on which two
   choices differ decides: the choice that has it in tune wins.
 - The gamelan's overall pitch isn't held, beyond the limit on each key.
-- An instrument's keys need different names, such as "1 dong" and "6 dong". Case is ignored, and
-  so are invisible characters and the kind and number of spaces between words. Letters of different
-  alphabets that look alike, such as a Latin and a Cyrillic o, still make different names.
+- An instrument's keys need different names, such as "1 dong" and "6 dong".
+- In instruments, keys, tones, column titles and `--skip`, case and invisible characters are ignored,
+  and any run of white space between words counts as one space.
+- The sheet shows each tab or line break in a name as one space, leaves out direction marks, and shows
+  any other control character as U+FFFD. The line breaks are LF, CR, CR LF, a vertical tab, a form
+  feed, U+0085, U+2028 and U+2029.
 - A tone that has only spaces or invisible characters is blank.
 - Columns may come in any order. Other columns and empty rows are ignored, and a file with no pairs
   is an error.

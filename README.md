@@ -92,9 +92,7 @@ that's made for each run. The proofs begin at the rows and options as they were 
 cells of the sheet's tables. They hold for any readings and limits.
 
 **Which spellings count as one name is only tested,** for instruments, keys and tones alike, and every
-rule below about skipping, tones or a key's name relies on it. Today a tab, a line break or a pasted
-direction mark in a name can make it a different name (see REVIEWS.md). Such a row escapes `--skip`,
-isn't matched to its tone, or lets a key be listed twice.
+rule below about skipping, tones or a key's name relies on it.
 
 **Proved of the plan** (src/rules.stet):
 - No key moves further than `--max-move`. No interval between two low keys, or two high keys, changes

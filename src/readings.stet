@@ -37,19 +37,41 @@ const no_pairs = "there are no pairs to tune"
 
 const separators = ascii_set(",\n")
 
-// Names are compared by the words that a table shows, since that's all that the tuner has to go by.
+// A name as the sheet shows it: a tab or a line break is a space, a direction mark is left out, and
+// any other control character is U+FFFD. Reading a file has already made each CR LF one LF.
+pub fn printable(name: Str) -> Text {
+  var text = ""
+  for c in name.chars {
+    if not c.is_unsafe_to_print() {
+      text.push_char(c)
+    } else if c.is_space() {
+      text.push(' ')
+    } else if not unicode.is_default_ignorable(c) {
+      text.push_char('\u{fffd}')
+    }
+  }
+
+  text
+}
+
+// Names are compared by the words that the sheet shows, since that's all that the tuner has to go
+// by.
 fn name_key(name: Str) -> Text {
   var seen = ""
-  for c in unicode.format_table([[unicode.trim(name)]], []).chars {
+  for c in printable(name).chars {
     if not unicode.is_default_ignorable(c) { seen.push_char(c) }
   }
 
   unicode.name_key(unicode.words(seen).join(" "))
 }
 
+fn is_blank(cell: Str) -> Bool {
+  cell.chars.all(c => c.is_space() or unicode.is_default_ignorable(c))
+}
+
 fn parse_name(cell: Str, column: Str, line: Int) -> Text {
   name = unicode.trim(cell)
-  if name_key(name).is_empty() {
+  if is_blank(name) {
     fail BadReadings { message: "line {line}: {column} is blank" }
   }
 
@@ -75,7 +97,7 @@ fn refuse_hidden_row(cells: [Text], line: Int) {
   for cell in cells {
     if cell.has('\n')
         and cell.count(",") >= cells.size - 1
-        and cell.split_in(separators).count(part => to_reading(part) is not none) >= 2 {
+        and cell.split_in(separators).count(part => to_reading(name_key(part)) is not none) >= 2 {
       fail BadReadings { message: "line {line}: a quote mark hides the next row inside a cell" }
     }
   }
@@ -103,10 +125,23 @@ pub fn Row.instrument_key(self) -> Text { name_key(@instrument) }
 
 fn Row.name(self) -> (Text, Text) { (@instrument_key(), name_key(@key)) }
 
+fn is_empty_row(row: Str) -> Bool { row.split(',').all(is_blank) }
+
 // Spreadsheets write an empty row as a line of commas, but the reader only skips an empty line.
 fn clear_empty_rows(text: Str) -> Text {
-  lines = text.trim_prefix("\u{feff}").lines()
-  lines.map(line => if line.split(',').all(cell => cell.is_blank()) { "" } else { line }).join("\n")
+  var lines = text.trim_prefix("\u{feff}").lines(), first = 0, quote_marks = 0
+  for last in 0..lines.size {
+    // A row goes on while a quote is open, and a line inside it may be part of a name.
+    quote_marks += lines[last].count(`"`)
+    if quote_marks % 2 == 1 { continue }
+    if is_empty_row(lines[first..last + 1].join("\n")) {
+      for i in first..=last { lines[i] = "" }
+    }
+
+    first = last + 1
+  }
+
+  lines.join("\n")
 }
 
 fn parse_rows(text: Str, with_tones: Bool) -> List<Row> {
@@ -125,7 +160,7 @@ fn parse_rows(text: Str, with_tones: Bool) -> List<Row> {
     invariant every row in rows { lines.has(row.name()) }
 
     // Some spreadsheets quote every cell, even in an empty row.
-    if reader.row.all(cell => cell.is_blank()) { continue }
+    if reader.row.all(cell => is_blank(cell)) { continue }
     line = reader.line
     refuse_hidden_row(reader.row, line)
     var row = parse_row(reader.decode<Cells>(), line)

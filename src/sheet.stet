@@ -5,7 +5,7 @@ import ./beating { Target, as_measured, filing_for }
 import ./cents { Microcents }
 import ./filing
 import ./job { Job, Limits }
-import ./readings { Hertz, Row }
+import ./readings { Hertz, Row, printable }
 import ./ruler { Centihertz, Reading }
 import ./rules
 import ./search
@@ -294,14 +294,13 @@ const tone_columns: List<(Text, unicode.Align)> = [
 fn section(title: Str, columns: [(Text, unicode.Align)], rows: [List<Text>]) -> Text {
   if rows.is_empty() { return "" }
   var lines: List<List<Text>> = [columns.map(((name, _)) => name)]
-  lines.extend(rows)
+  for cells in rows { lines.push(cells.map(cell => printable(cell))) }
   "\n{title}\n" + unicode.format_table(lines, columns.map(((_, align)) => align))
 }
 
-// It's laid out as a table's cell, so that a name can't break the line or drive the terminal.
 fn skipped_line(instruments: [Text]) -> Text {
   if instruments.is_empty() { return "" }
-  unicode.format_table([["Skipped, so leave alone: " + instruments.join(", ")]], [])
+  "Skipped, so leave alone: {printable(instruments.join(", "))}\n"
 }
 
 pub fn Sheet.text(self) -> Text {

@@ -72,7 +72,7 @@ test "a good pair that's filed for the scale's sake is pointed out" {
 
 test "a name can't break the sheet's lines or drive the terminal" {
   sheet = sheet_for("\"jub\nlag\",\u{1b}[2Jding,280,286", 20, 5)
-  expect sheet.contains("jub\u{fffd}lag") and not sheet.contains("\u{1b}")
+  expect sheet.contains("jub lag") and not sheet.contains("\u{1b}")
 }
 
 // Each kind of name has `gap` inside it, in the heading and in every table.
@@ -158,7 +158,7 @@ test "skipped instruments are named once, ordered and spelled as they first appe
 test "a skipped name can't break the heading or drive the terminal" {
   name = "u\ngal\u{1b}[2J"
   expect sheet_for("\"{name}\",1,280,287\njublag,1,280,287", 20, 5, skip: [name]).lines()[3]
-    == "Skipped, so leave alone: u\u{fffd}gal\u{fffd}[2J"
+    == "Skipped, so leave alone: u gal\u{fffd}[2J"
 }
 
 test "the scale that's blamed, and the largest change, include a skipped instrument" {
