@@ -614,3 +614,13 @@ test "a key can't be listed again with a tab for its space" with scenarios {
   file = "instrument,key,low_hz,high_hz\nugal,1 dong,280,286\nugal,1\tdong,280,286\n"
   expect_refusal("", file, "line 3: ugal 1\tdong is already on line 2")
 }
+
+test "a ditto mark for an instrument is refused, and doesn't escape --skip" with scenarios {
+  file = "instrument,key,low_hz,high_hz\nugal,1,280,286\n\"\"\"\",2,300,306\njublag,1,330,337\n"
+  expect_refusal("--skip ugal", file, "line 3: instrument is a ditto mark, so write it out")
+}
+
+test "a ditto mark for a tone is refused, and isn't said to match" with scenarios {
+  file = "instrument,key,low_hz,high_hz,tone\nugal,1,280,287,dong\njublag,1,281,288, ” \n"
+  expect_refusal("--unison 0.5", file, "line 3: tone is a ditto mark, so write it out")
+}
