@@ -21,6 +21,14 @@ pub spec fn has_distinct_names(rows: [Row]) -> Bool {
   }
 }
 
+pub spec fn has_no_dittos(rows: [Row]) -> Bool {
+  every row in rows {
+    not is_ditto(row.instrument)
+      and not is_ditto(row.key)
+      and if row.tone is some(tone) { not is_ditto(tone.spelling) }
+  }
+}
+
 pub data BadReadings { message: Text }
 
 data Cells { instrument: Text, key: Text, low_hz: Text, high_hz: Text }
@@ -36,6 +44,8 @@ pub type Hertz = Decimal(2)
 const no_pairs = "there are no pairs to tune"
 
 const separators = ascii_set(",\n")
+
+const ditto_marks: List<Char> = ['"', '\'', '“', '”', '‘', '’', '\u{3003}']
 
 // A name as the sheet shows it: a tab or a line break is a space, a direction mark is left out, and
 // any other control character is U+FFFD. Reading a file has already made each CR LF one LF.
@@ -67,6 +77,10 @@ fn name_key(name: Str) -> Text {
 
 fn is_blank(cell: Str) -> Bool {
   cell.chars.all(c => c.is_space() or unicode.is_default_ignorable(c))
+}
+
+fn is_ditto(name: Str) -> Bool {
+  not is_blank(name) and name_key(name).chars.all(c => c == ' ' or ditto_marks.has(c))
 }
 
 fn parse_name(cell: Str, column: Str, line: Int) -> Text {
@@ -145,7 +159,7 @@ fn clear_empty_rows(text: Str) -> Text {
 }
 
 fn parse_rows(text: Str, with_tones: Bool) -> List<Row> {
-  claim if succeeds { has_distinct_names(result) }
+  claim if succeeds { has_distinct_names(result) and has_no_dittos(result) }
   claim if succeeds {
     every row in result { not row.pair.is_skipped }
   }
@@ -193,7 +207,10 @@ fn parse_rows(text: Str, with_tones: Bool) -> List<Row> {
 
 // The `tone` column is needed if `with_tones` is true, and otherwise it's ignored.
 pub fn parse(text: Str, with_tones: Bool = false) -> List<Row> {
-  claim if succeeds { not result.is_empty() and has_distinct_names(result) }
+  claim if succeeds {
+    not result.is_empty() and has_distinct_names(result) and has_no_dittos(result)
+  }
+
   claim if succeeds {
     every row in result { not row.pair.is_skipped }
   }

@@ -204,6 +204,31 @@ test "ditto marks can't hide a row" {
   expect complaint(text) == "line 3: a quote mark hides the next row inside a cell"
 }
 
+fn quoted(cell: Str) -> Text { `"` + cell.replace(`"`, `""`) + `"` }
+
+// A file of one good row, but for `cell`, which is saved as a spreadsheet would save it.
+fn file_with(column: Str, cell: Str) -> Text {
+  titles = "instrument,key,low_hz,high_hz,tone,notes"
+  row = titles.split(',').map(title => quoted(if title == column { cell } else { "280" }))
+  "{titles}\n{row.join(",")}"
+}
+
+test "a name of only ditto marks is refused, and no other cell that has them" {
+  mark = each("\"", "'", "“", "”", "‘", "’", "\u{3003}")
+  ditto =
+    each("*", "**", " * ' ", "*\t*\n*", "\u{202a}*\u{202c}", "*\u{a0}\u{fe0f}*").replace("*", mark)
+  for column in ["instrument", "key", "tone"] {
+    expect complaint(file_with(column, ditto), with_tones: true)
+      == "line 2: {column} is a ditto mark, so write it out"
+    for name in ["1{ditto}", "{ditto}a{ditto}", "{ditto}-"] {
+      expect complaint(file_with(column, name), with_tones: true) == "accepted"
+    }
+  }
+
+  expect complaint(file_with("notes", ditto), with_tones: true) == "accepted"
+  expect complaint(file_with("tone", ditto)) == "accepted"
+}
+
 test "wherever two stray quote marks are typed, every row is read or the file is refused" {
   var lines: List<List<Text>> = [["instrument", "key", "low_hz", "high_hz", "notes"]]
   for key in 1..=3 { lines.push(["jublag", "{key}", "280", " 286.5", ""]) }

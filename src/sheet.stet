@@ -228,6 +228,7 @@ fn entries_for(rows: [Row], job: Job, targets: [Target]) -> List<Entry> {
 pub fn compose(rows: [Row], job: Job, targets: [Target]) -> Sheet {
   require rows.size == job.pairs.size == targets.size
   proved require readings.has_distinct_names(rows) and sheet_rules.is_job_for(job, rows)
+  proved require readings.has_no_dittos(rows)
   proved require rules.is_best(job, targets)
   claim sheet_rules.lists_moves(result.to_file, rows, job, targets)
   claim sheet_rules.lists_left_out(result.left_out, rows, job, targets)
