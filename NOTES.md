@@ -20,6 +20,7 @@
     heading.
 11. Another kind of white space between a name's words, or an invisible character in a name, never
     changes what's skipped, matched, filed or refused.
+12. No sheet is made with a ditto mark taken for a name.
 
 ## Other rules that a user would notice
 - A pair is two matching keys. One hopeless pair doesn't stop the rest of its instruments from being
@@ -49,6 +50,8 @@
   any other control character as U+FFFD. The line breaks are LF, CR, CR LF, a vertical tab, a form
   feed, U+0085, U+2028 and U+2029.
 - A tone that has only spaces or invisible characters is blank.
+- An instrument, a key or (with `--unison`) a tone is refused as a ditto mark if it has only the marks
+  `"` `'` `“` `”` `‘` `’` `〃`, apart from spaces and invisible characters. A key such as `1'` is good.
 - Columns may come in any order. Other columns and empty rows are ignored, and a file with no pairs
   is an error.
 - A quoted cell may have several lines, unless it also has two pitches and as many commas as a row.

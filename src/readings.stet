@@ -84,17 +84,23 @@ fn is_ditto(name: Str) -> Bool {
 }
 
 fn parse_name(cell: Str, column: Str, line: Int) -> Text {
+  claim if succeeds { not is_ditto(result) }
+
   name = unicode.trim(cell)
   if is_blank(name) {
     fail BadReadings { message: "line {line}: {column} is blank" }
   }
 
+  if is_ditto(name) {
+    fail BadReadings { message: "line {line}: {column} is a ditto mark, so write it out" }
+  }
+
   name
 }
 
-fn parse_tone(cell: Str) -> ToneName? {
-  key = name_key(cell)
-  if key.is_empty() { none } else { ToneName { spelling: unicode.trim(cell), key } }
+fn parse_tone(cell: Str, line: Int) -> ToneName? {
+  if is_blank(cell) { return none }
+  ToneName { spelling: parse_name(cell, "tone", line), key: name_key(cell) }
 }
 
 fn to_reading(cell: Str) -> Reading? { Reading.of((try Hertz.read(cell.trim())).units) }
@@ -178,7 +184,7 @@ fn parse_rows(text: Str, with_tones: Bool) -> List<Row> {
     line = reader.line
     refuse_hidden_row(reader.row, line)
     var row = parse_row(reader.decode<Cells>(), line)
-    if with_tones { row.tone = parse_tone(reader.decode<ToneCell>().tone) }
+    if with_tones { row.tone = parse_tone(reader.decode<ToneCell>().tone, line) }
 
     // A key that's listed twice would be filed twice.
     name = row.name()
