@@ -187,6 +187,10 @@ test "a row of quoted empty cells is ignored" {
   expect parse(header + `"","","",""` + "\njublag,ding,280,287").size == 1
 }
 
+test "a row of quoted empty cells above the header is ignored" {
+  expect complaint(`"","","",""` + "\n{header}jublag,ding,280,287") == "accepted"
+}
+
 test "a row that's partly filled in is refused, and not skipped" {
   var cells: List<Text> = ["", "", "", ""]
   cells[each(0..4)] = "280"
