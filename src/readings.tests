@@ -183,6 +183,32 @@ test "an empty row changes nothing but the line numbers, wherever it is" {
   expect complaint("{text}\na,,330,337") == "line 5: key is blank"
 }
 
+table EmptyCell | csv: Str {
+  bare          | ""
+  spaces        | " \t"
+  unseen        | "\u{202c}"
+  quoted        | `""`
+  quoted_unseen | "\"\u{a0}\u{2068}\""
+  wrapped       | "\" \n\r\n\""
+}
+
+test "empty rows of any width and quoting are ignored, and their lines are counted" (
+  rows: List<List<EmptyCell>>,
+) {
+  gap = rows.map(cells => cells.map(cell => cell.csv).join(",")).join("\n")
+  var lines: List<Text> = [header.trim(), "a,1,280,287", "a,2,300,307"]
+  expected = parse(lines.join("\n"))
+  lines.insert(each(0..=3), gap)
+  text = lines.join("\n")
+  expect parse(text) == expected
+  expect complaint("{text}\na,,330,337") == "line {5 + gap.count("\n")}: key is blank"
+}
+
+test "a row isn't empty if a cell holds a comma or a quote mark" {
+  cell = each(`","`, `""""`, `" "","" "`)
+  expect complaint("{header}a,1,280,287\n,,,{cell}") == "line 3: instrument is blank"
+}
+
 test "a row of quoted empty cells is ignored" {
   expect parse(header + `"","","",""` + "\njublag,ding,280,287").size == 1
 }
