@@ -52,8 +52,9 @@
 - A tone that has only spaces or invisible characters is blank.
 - An instrument, a key or (with `--unison`) a tone is refused as a ditto mark if it has only the marks
   `"` `'` `“` `”` `‘` `’` `〃`, apart from spaces and invisible characters. A key such as `1'` is good.
-- Columns may come in any order. Other columns and empty rows are ignored, and a file with no pairs
-  is an error.
+- Columns may come in any order. Other columns are ignored, and a file with no pairs is an error.
+- A row is empty if it has only blank cells, quoted or not, and however many. It's ignored wherever it
+  is, and still counts in line numbers.
 - A quoted cell may have several lines, unless it also has two pitches and as many commas as a row.
   That's taken for a row that stray quote marks have hidden, and the file is refused.
 - The sheet keeps the file's order within each section, and rounds cents toward zero.

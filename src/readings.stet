@@ -145,7 +145,10 @@ pub fn Row.instrument_key(self) -> Text { name_key(@instrument) }
 
 fn Row.name(self) -> (Text, Text) { (@instrument_key(), name_key(@key)) }
 
-fn is_empty_row(row: Str) -> Bool { row.split(',').all(is_blank) }
+// Some spreadsheets quote every cell, even in an empty row.
+fn is_empty_row(row: Str) -> Bool {
+  row.split(',').all(cell => is_blank(cell.strip_prefix(`"`)?.strip_suffix(`"`) else cell))
+}
 
 // Spreadsheets write an empty row as a line of commas, but the reader only skips an empty line.
 fn clear_empty_rows(text: Str) -> Text {
@@ -179,8 +182,6 @@ fn parse_rows(text: Str, with_tones: Bool) -> List<Row> {
   while reader.next() {
     invariant every row in rows { lines.has(row.name()) }
 
-    // Some spreadsheets quote every cell, even in an empty row.
-    if reader.row.all(cell => is_blank(cell)) { continue }
     line = reader.line
     refuse_hidden_row(reader.row, line)
     var row = parse_row(reader.decode<Cells>(), line)
