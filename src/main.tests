@@ -624,3 +624,13 @@ test "a ditto mark for a tone is refused, and isn't said to match" with scenario
   file = "instrument,key,low_hz,high_hz,tone\nugal,1,280,287,dong\njublag,1,281,288, ” \n"
   expect_refusal("--unison 0.5", file, "line 3: tone is a ditto mark, so write it out")
 }
+
+test "a missing column is blamed on the header's line" with scenarios {
+  file = """
+    "","",""
+    "instrument","key","low_hz"
+
+    "ugal","1","280"
+    """
+  expect_refusal("--unison 0.5", file, "line 2: there's no column named high_hz")
+}
