@@ -323,6 +323,28 @@ test "a missing tone column is refused by name" {
   expect complaint("{header}a,1,280,287", with_tones: true).contains("tone")
 }
 
+test "any header is refused for the first column that it lacks, whatever is below it" {
+  needed: List<Text> = ["instrument", "key", "low_hz", "high_hz", "tone"]
+  var titles: List<Text> = ["notes"]
+  for title in reverse needed {
+    if each(false, true) { titles.push(title) }
+  }
+
+  with_tones = each(false, true)
+  missing = needed.first_where(title => not titles.has(title) and (with_tones or title != "tone"))
+  row = titles.map(_ => "280").join(",")
+  for line in 1..=3 {
+    top = ",\n".repeat(line - 1) + titles.join(",") + "\n"
+    if missing is some(title) {
+      for below in [row, "\n\n{row}", "x", ""] {
+        expect complaint(top + below, with_tones) == "line {line}: there's no column named {title}"
+      }
+    } else {
+      expect complaint(top + row, with_tones) == "accepted"
+    }
+  }
+}
+
 fn three_instruments() -> List<Row> {
   lines = "Old Ugal,1,280,287,a\nugal,1,281,288,a\nold  ugal,2,300,307,b\nugal B,1,282,289,"
   parse(tone_header + lines, with_tones: true)
