@@ -53,6 +53,8 @@
 - An instrument, a key or (with `--unison`) a tone is refused as a ditto mark if it has only the marks
   `"` `'` `“` `”` `‘` `’` `〃`, apart from spaces and invisible characters. A key such as `1'` is good.
 - Columns may come in any order. Other columns are ignored, and a file with no pairs is an error.
+- The header is checked before any row, and is refused with its own line, for the first that's missing
+  of instrument, key, low_hz, high_hz and (with `--unison`) tone.
 - A row is empty if it has only blank cells, quoted or not, and however many. It's ignored wherever it
   is, and still counts in line numbers.
 - A quoted cell may have several lines, unless it also has two pitches and as many commas as a row.

@@ -167,6 +167,16 @@ fn clear_empty_rows(text: Str) -> Text {
   lines.join("\n")
 }
 
+fn check_header(titles: [Text], with_tones: Bool, line: Int) {
+  var used: List<Text> = ["instrument", "key", "low_hz", "high_hz"]
+  if with_tones { used.push("tone") }
+  for column in used {
+    if not titles.has(column) {
+      fail BadReadings { message: "line {line}: there's no column named {column}" }
+    }
+  }
+}
+
 fn parse_rows(text: Str, with_tones: Bool) -> List<Row> {
   claim if succeeds { has_distinct_names(result) and has_no_dittos(result) }
   claim if succeeds {
@@ -175,8 +185,10 @@ fn parse_rows(text: Str, with_tones: Bool) -> List<Row> {
 
   cleared = clear_empty_rows(text)
   var reader = csv.named_reader(cleared, ',')
+  if reader.names.is_empty() { return [] }
   refuse_hidden_row(reader.names, reader.line)
   reader.rename_columns(name_key)
+  check_header(reader.names, with_tones, reader.line)
 
   var rows = List<Row>(), lines = Map<(Text, Text), Int>(), tone_lines = Map<(Text, Text), Int>()
   while reader.next() {
