@@ -634,3 +634,36 @@ test "a missing column is blamed on the header's line" with scenarios {
     """
   expect_refusal("--unison 0.5", file, "line 2: there's no column named high_hz")
 }
+
+test "unused columns may share a title, and hold ditto marks" with scenarios {
+  file = """
+    "","","","","","","",""
+    instrument,key,low_hz,high_hz,notes,Notes,tone,tone
+    ugal,1,280,286,thin,x,dong,a
+    ugal,1',560,567,\"\"\"\",y,\"\"\"\",b
+    """
+  expected = """
+    BENCH SHEET
+    Beat wanted: 7.00 Hz
+    A key may move 20.00 cents, and an interval may change 10.00.
+
+    TO FILE (raise at the ends, lower under the middle)
+    Instrument  Key  Partner  Do     From Hz   To Hz  Cents  Grams       Beat Hz
+    ugal        1    low      LOWER   280.00  279.00  -6.19  1.276  6.00 -> 7.00
+
+    ALREADY EVEN: LEAVE ALONE
+    Instrument  Key  Low Hz  High Hz  Beat Hz
+    ugal        1'   560.00   567.00     7.00
+
+    Pairs that will beat evenly: 2 of 2
+    Bronze to file off: about 1.276 g
+    Largest change to an interval: 6.19 cents
+
+    """
+  expect_sheet("--leeway 10", file, 0, expected)
+}
+
+test "a used column that's there twice is refused by name" with scenarios {
+  file = "instrument,key,low_hz,high_hz,LOW_HZ\nugal,1,280,286,281\n"
+  expect_refusal("", file, "line 1: two columns are named low_hz")
+}
