@@ -105,7 +105,7 @@ test "a title is what can be seen of it" {
   for title in spellings_of("low_hz") {
     expect parse("instrument,key,\"{title}\",high_hz\na,b,300,306")[0].pair.low == 30_000
     expect complaint("instrument,key,low_hz,high_hz,\"{title}\"\na,b,300,306,200")
-      == "two columns have the same name, on line 1"
+      == "line 1: two columns are named low_hz"
   }
 }
 
@@ -288,9 +288,43 @@ test "a quoted note may have commas, pitches and several lines" {
   expect parse(text).size == 2
 }
 
-test "a column can't be given twice" {
-  expect complaint("instrument,key,low_hz,high_hz,LOW_HZ\na,b,300,306,200")
-    == "two columns have the same name, on line 1"
+test "a used column can't be given twice" {
+  title = each("instrument", "key", "low_hz", "high_hz", "tone")
+  text = "\ninstrument,key,low_hz,high_hz,tone,{title.upper_ascii()}\na,b,300,306,c,200"
+  expect complaint(text, with_tones: true) == "line 2: two columns are named {title}"
+  expect complaint(text)
+    == if title == "tone" { "accepted" } else { complaint(text, with_tones: true) }
+}
+
+table UnusedTitle | title: Str {
+  blank           | ""
+  notes           | "notes"
+  respelled       | " Notes\u{202c}"
+  ditto           | `"`
+  tone            | "tone"
+}
+
+test "unused columns change nothing, whatever their places, titles and cells" (
+  added: List<(u8, UnusedTitle, Text)>,
+  with_tones: Bool,
+) {
+  text = "{tone_header}a,1,280,287,dong\nb,2,300,307,"
+  var lines = csv.rows(text, ',')
+  for (place, unused, cell) in added {
+    if with_tones and unused is :tone { continue }
+    for i, edit cells in lines {
+      cells.insert(Int(place) % (cells.size + 1), quoted(if i == 0 { unused.title } else { cell }))
+    }
+  }
+
+  widened = lines.map(cells => cells.join(",")).join("\n")
+  expect parse(widened, with_tones) == parse(text, with_tones)
+}
+
+test "a row needs a cell for each column, used or not, and no more" {
+  row = each("a,1,280", "a,1,280,287", "a,1,280,287,,", "a,1,280,5,287,5", "a,1,280,287,,\"")
+  expect complaint("instrument,key,low_hz,high_hz,notes\n{row}")
+    == "a row has a different number of cells than the header, on line 2"
 }
 
 const tone_header = "instrument,key,low_hz,high_hz, Tone\n"
