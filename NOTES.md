@@ -21,6 +21,7 @@
 11. Another kind of white space between a name's words, or an invisible character in a name, never
     changes what's skipped, matched, filed or refused.
 12. No sheet is made with a ditto mark taken for a name.
+13. Adding an empty row or an unused column to a good file never changes its sheet.
 
 ## Other rules that a user would notice
 - A pair is two matching keys. One hopeless pair doesn't stop the rest of its instruments from being
@@ -52,9 +53,10 @@
 - A tone that has only spaces or invisible characters is blank.
 - An instrument, a key or (with `--unison`) a tone is refused as a ditto mark if it has only the marks
   `"` `'` `“` `”` `‘` `’` `〃`, apart from spaces and invisible characters. A key such as `1'` is good.
-- Columns may come in any order. Other columns are ignored, and a file with no pairs is an error.
-- The header is checked before any row, and is refused with its own line, for the first that's missing
-  of instrument, key, low_hz, high_hz and (with `--unison`) tone.
+- The used columns are instrument, key, low_hz, high_hz and (with `--unison`) tone. They may come in
+  any order. Others are ignored, and may share a title. A file with no pairs is an error.
+- The header is checked first, even if no row follows it. It's refused with its own line, for the first
+  used column in that list that's there twice, or else the first that's missing.
 - A row is empty if it has only blank cells, quoted or not, and however many. It's ignored wherever it
   is, and still counts in line numbers.
 - A quoted cell may have several lines, unless it also has two pitches and as many commas as a row.

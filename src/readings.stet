@@ -31,13 +31,8 @@ pub spec fn has_no_dittos(rows: [Row]) -> Bool {
 
 pub data BadReadings { message: Text }
 
-data Cells { instrument: Text, key: Text, low_hz: Text, high_hz: Text }
-
-Cells is csv.Csv
-
-data ToneCell { tone: Text }
-
-ToneCell is csv.Csv
+// Where each used column is in a row. `tone` is none if tones are ignored.
+data Columns { instrument: Size, key: Size, low_hz: Size, high_hz: Size, tone: Size? }
 
 pub type Hertz = Decimal(2)
 
@@ -123,20 +118,44 @@ fn refuse_hidden_row(cells: [Text], line: Int) {
   }
 }
 
-fn parse_row(cells: Cells, line: Int) -> Row {
+fn find_column(titles: [Text], column: Str, line: Int) -> Size {
+  titles.find_where(title => title == column)
+    else fail BadReadings { message: "line {line}: there's no column named {column}" }
+}
+
+fn parse_header(cells: [Text], with_tones: Bool, line: Int) -> Columns {
+  titles = cells.map(cell => name_key(cell))
+  for column in ["instrument", "key", "low_hz", "high_hz", "tone"] {
+    is_used = with_tones or column != "tone"
+    if is_used and titles.count(title => title == column) > 1 {
+      fail BadReadings { message: "line {line}: two columns are named {column}" }
+    }
+  }
+
+  Columns {
+    instrument: find_column(titles, "instrument", line),
+    key: find_column(titles, "key", line),
+    low_hz: find_column(titles, "low_hz", line),
+    high_hz: find_column(titles, "high_hz", line),
+    tone: if with_tones { find_column(titles, "tone", line) } else { none },
+  }
+}
+
+fn parse_row(cells: [Text], columns: Columns, line: Int) -> Row {
   // Each reading is the number in its own column.
   claim if succeeds {
-    Hertz.read(cells.low_hz.trim()) == Hertz.units(result.pair.low)
-      and Hertz.read(cells.high_hz.trim()) == Hertz.units(result.pair.high)
+    Hertz.read(cells[columns.low_hz].trim()) == Hertz.units(result.pair.low)
+      and Hertz.read(cells[columns.high_hz].trim()) == Hertz.units(result.pair.high)
   }
 
   Row {
-    instrument: parse_name(cells.instrument, "instrument", line),
-    key: parse_name(cells.key, "key", line),
+    instrument: parse_name(cells[columns.instrument], "instrument", line),
+    key: parse_name(cells[columns.key], "key", line),
     pair: Pair {
-      low: parse_reading(cells.low_hz, "low_hz", line),
-      high: parse_reading(cells.high_hz, "high_hz", line),
+      low: parse_reading(cells[columns.low_hz], "low_hz", line),
+      high: parse_reading(cells[columns.high_hz], "high_hz", line),
     },
+    tone: if columns.tone is some(tone) { parse_tone(cells[tone], line) } else { none },
   }
 }
 
@@ -167,14 +186,18 @@ fn clear_empty_rows(text: Str) -> Text {
   lines.join("\n")
 }
 
-fn check_header(titles: [Text], with_tones: Bool, line: Int) {
-  var used: List<Text> = ["instrument", "key", "low_hz", "high_hz"]
-  if with_tones { used.push("tone") }
-  for column in used {
-    if not titles.has(column) {
-      fail BadReadings { message: "line {line}: there's no column named {column}" }
-    }
+// Reads the next row, if there is one. It has to be as wide as the header.
+fn next_row(edit reader: csv.Reader, width: Size) -> Bool {
+  reader.max_cells = width
+  has_row = reader.next() catch csv.ParseError { line, kind: :too_many_cells } {
+    fail csv.ParseError { line, kind: :wrong_cell_count }
   }
+
+  if has_row and reader.row.size < width {
+    fail csv.ParseError { line: reader.line, kind: :wrong_cell_count }
+  }
+
+  has_row
 }
 
 fn parse_rows(text: Str, with_tones: Bool) -> List<Row> {
@@ -184,20 +207,21 @@ fn parse_rows(text: Str, with_tones: Bool) -> List<Row> {
   }
 
   cleared = clear_empty_rows(text)
-  var reader = csv.named_reader(cleared, ',')
-  if reader.names.is_empty() { return [] }
-  refuse_hidden_row(reader.names, reader.line)
-  reader.rename_columns(name_key)
-  check_header(reader.names, with_tones, reader.line)
+
+  // A named_reader would refuse two unused columns with one title.
+  var reader = csv.reader(cleared, ',')
+  if not reader.next() { return [] }
+  refuse_hidden_row(reader.row, reader.line)
+  columns = parse_header(reader.row, with_tones, reader.line)
+  width = reader.row.size
 
   var rows = List<Row>(), lines = Map<(Text, Text), Int>(), tone_lines = Map<(Text, Text), Int>()
-  while reader.next() {
+  while next_row(edit reader, width) {
     invariant every row in rows { lines.has(row.name()) }
 
     line = reader.line
     refuse_hidden_row(reader.row, line)
-    var row = parse_row(reader.decode<Cells>(), line)
-    if with_tones { row.tone = parse_tone(reader.decode<ToneCell>().tone, line) }
+    row = parse_row(reader.row, columns, line)
 
     // A key that's listed twice would be filed twice.
     name = row.name()
@@ -238,7 +262,6 @@ pub fn parse(text: Str, with_tones: Bool = false) -> List<Row> {
     match e {
       BadReadings(problem) => fail problem
       csv.ParseError(problem) => fail BadReadings { message: "{problem}" }
-      csv.RecordError(problem) => fail BadReadings { message: "{problem}" }
     }
   }
 
