@@ -288,6 +288,15 @@ test "a quoted note may have commas, pitches and several lines" {
   expect parse(text).size == 2
 }
 
+test "a note isn't taken for a hidden row if only one line could be a row" {
+  text = each(
+    "instrument,key,low_hz,high_hz,notes\na,1,280,286,\"was 281, 287,\nthen 280, 286, worn\"",
+    "notes,instrument,key,low_hz,high_hz,tone\n\",\n,,30,37,\",a,1,280,286,dong",
+  )
+
+  expect parse(text) == parse("{header}a,1,280,286")
+}
+
 test "a used column can't be given twice" {
   title = each("instrument", "key", "low_hz", "high_hz", "tone")
   text = "\ninstrument,key,low_hz,high_hz,tone,{title.upper_ascii()}\na,b,300,306,c,200"
