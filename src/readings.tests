@@ -1,6 +1,7 @@
 import random
 
 const header = "instrument,key,low_hz,high_hz\n"
+const hidden_row = "line 2: a quote mark hides the next row inside a cell"
 const sample: Str = embed "../samples/gong-kebyar.csv"
 
 fn complaint(text: Str, with_tones: Bool = false) -> Text {
@@ -120,8 +121,7 @@ test "a name with nothing to see is blank, wherever it's used" {
 
 test "a hidden row is noticed, whatever can't be seen in it" {
   for c in blank_chars() {
-    expect complaint("{header}\",1,280{c},286\n\",2,300,306")
-      == "line 2: a quote mark hides the next row inside a cell"
+    expect complaint("{header}\",1,280{c},286\n\",2,300,306") == hidden_row
   }
 }
 
@@ -288,6 +288,57 @@ test "a quoted note may have commas, pitches and several lines" {
   expect parse(text).size == 2
 }
 
+// The rule in NOTES.md, found by writing each cell in turn without its quote marks.
+fn could_hide_a_row(cells: [Text]) -> Bool {
+  for column, cell in cells {
+    bare = "x,".repeat(column) + cell + ",x".repeat(cells.size - 1 - column)
+    var rows = 0, pitches = 0
+    for i, line in cell.split('\n').list() {
+      parts = line.split(',').list()
+      if parts.size >= 4 or bare.split('\n').list()[i].split(',').count() >= cells.size {
+        rows += 1
+      }
+
+      pitches += parts.count(part => to_reading(name_key(part)) is not none)
+    }
+
+    if rows >= 2 and pitches >= 2 and cell.count(",") >= cells.size - 1 { return true }
+  }
+
+  false
+}
+
+fn saved(lines: [List<Text>]) -> Text {
+  lines.map(cells => cells.map(cell => quoted(cell)).join(",")).join("\n")
+}
+
+test "a note of any shape, in any column, is refused only if it could hide a row" {
+  text = "{header}a,1,280,287"
+  place = each(0..=4)
+  for shape in 0..6.pow(3) {
+    widths = [shape / 36, shape / 6 % 6, shape % 6].filter(width => width > 0)
+    var lines = csv.rows(text, ',')
+    lines[0].insert(place, "notes")
+    lines[1].insert(place, widths.map(width => "300" + ",306".repeat(width - 1)).join("\n"))
+    if could_hide_a_row(lines[1]) {
+      expect complaint(saved(lines)) == hidden_row
+    } else {
+      expect parse(saved(lines)) == parse(text)
+    }
+  }
+}
+
+test "a hidden row is noticed even if it's too short, too long or lacks a pitch" {
+  hidden = each(
+    "a,2,300,306\na,3,330,337",
+    "a,2,300,306\n,,,,",
+    "a,2,300,5,306,5,",
+    "a,2,300,,\na,3,330,,",
+  )
+
+  expect complaint("instrument,key,low_hz,high_hz,notes\na,1,280,286,\"\n{hidden}\"") == hidden_row
+}
+
 test "a note isn't taken for a hidden row if only one line could be a row" {
   text = each(
     "instrument,key,low_hz,high_hz,notes\na,1,280,286,\"was 281, 287,\nthen 280, 286, worn\"",
@@ -313,7 +364,7 @@ table UnusedTitle | title: Str {
   tone            | "tone"
 }
 
-test "unused columns change nothing, whatever their places, titles and cells" (
+test "unused columns change nothing, unless a cell could hide a row" (
   added: List<(u8, UnusedTitle, Text)>,
   with_tones: Bool,
 ) {
@@ -322,12 +373,15 @@ test "unused columns change nothing, whatever their places, titles and cells" (
   for (place, unused, cell) in added {
     if with_tones and unused is :tone { continue }
     for i, edit cells in lines {
-      cells.insert(Int(place) % (cells.size + 1), quoted(if i == 0 { unused.title } else { cell }))
+      cells.insert(Int(place) % (cells.size + 1), if i == 0 { unused.title } else { cell })
     }
   }
 
-  widened = lines.map(cells => cells.join(",")).join("\n")
-  expect parse(widened, with_tones) == parse(text, with_tones)
+  if could_hide_a_row(lines[1]) {
+    expect complaint(saved(lines), with_tones) == hidden_row
+  } else {
+    expect parse(saved(lines), with_tones) == parse(text, with_tones)
+  }
 }
 
 test "a row needs a cell for each column, used or not, and no more" {
