@@ -4,6 +4,11 @@
 - Does a skipped instrument still count in the scale? The ticket for `--skip` doesn't say. I took it
   that it does, by rule 2, since it will be played with the others again. So `--skip` can fix fewer
   pairs than a file without that instrument's rows would.
+- Should a wrapped cell that looks like a hidden row be refused? The ticket on reading files says that
+  an unused column, or a line break in a name, never changes the answer. But a note whose second line is
+  `a,2,300,306,` is saved just as two stray quote marks are. I kept the refusal, by rule 10.
+- Should a row that has only a note be ignored? It's still refused for its blank instrument, since it
+  isn't empty and may be a pair that was never entered. So an unused column can't fill in an empty row.
 
 ## Rules that must always hold
 1. No key is moved further than I said is safe.
@@ -19,9 +24,10 @@
 10. Every pair of the other instruments is on the sheet, and every skipped instrument is named in its
     heading.
 11. Another kind of white space between a name's words, or an invisible character in a name, never
-    changes what's skipped, matched, filed or refused.
+    changes what's skipped, matched, filed or refused, unless it makes the name look like a hidden row.
 12. No sheet is made with a ditto mark taken for a name.
-13. Adding an empty row or an unused column to a good file never changes its sheet.
+13. Adding an empty row or an unused column to a good file never changes its sheet, unless the column
+    has a cell that looks like a hidden row, or fills in a row that was empty.
 
 ## Other rules that a user would notice
 - A pair is two matching keys. One hopeless pair doesn't stop the rest of its instruments from being
@@ -60,7 +66,9 @@
 - A row is empty if it has only blank cells, quoted or not, and however many. It's ignored wherever it
   is, and still counts in line numbers.
 - A quoted cell may have several lines, unless it also has two pitches and as many commas as a row.
-  That's taken for a row that stray quote marks have hidden, and the file is refused.
+  That's taken for a row that stray quote marks have hidden, and the file is refused. In an unused
+  column, two of its lines must also look like rows. Such a line has three commas inside the cell, or
+  would be as wide as the header without the quote marks.
 - The sheet keeps the file's order within each section, and rounds cents toward zero.
 - A skipped pair is in no table and no count, and doesn't affect the exit code. No pair has to match
   it, and SHARED TONES goes by the other rows alone. "Largest change to an interval" does include the

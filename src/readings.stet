@@ -106,16 +106,39 @@ fn parse_reading(cell: Str, column: Str, line: Int) -> Reading {
   }
 }
 
+// How many lines of this cell could be rows if its quote marks are stray. Such a line has enough
+// commas for a pair, or is as wide as a row along with the cells beside it.
+fn count_possible_rows(cell: Str, column: Size, width: Size) -> Int {
+  lines = cell.split('\n').list()
+  var rows = 0
+  for i, line in lines {
+    commas = line.count(",")
+    before = if i == 0 { column } else { 0 }
+    after = if i == lines.size - 1 { width - 1 - column } else { 0 }
+    if commas >= 3 or before + commas + after >= width - 1 { rows += 1 }
+  }
+
+  rows
+}
+
 // Two stray quote marks, such as dittos, make one cell of all that's between them. If they're on
-// different rows, that cell has a line break, and a row's commas and readings.
-fn refuse_hidden_row(cells: [Text], line: Int) {
-  for cell in cells {
+// different rows, that cell has a line break, and a row's commas and readings. An honest note may
+// have all those, so in a column that isn't `used`, its lines have to look like rows too.
+fn refuse_hidden_row(cells: [Text], used: [Size], line: Int) {
+  for column, cell in cells {
     if cell.has('\n')
         and cell.count(",") >= cells.size - 1
-        and cell.split_in(separators).count(part => to_reading(name_key(part)) is not none) >= 2 {
+        and cell.split_in(separators).count(part => to_reading(name_key(part)) is not none) >= 2
+        and (used.has(column) or count_possible_rows(cell, column, cells.size) >= 2) {
       fail BadReadings { message: "line {line}: a quote mark hides the next row inside a cell" }
     }
   }
+}
+
+fn Columns.used(self) -> List<Size> {
+  var used: List<Size> = [@instrument, @key, @low_hz, @high_hz]
+  if @tone is some(tone) { used.push(tone) }
+  used
 }
 
 fn find_column(titles: [Text], column: Str, line: Int) -> Size {
@@ -211,8 +234,9 @@ fn parse_rows(text: Str, with_tones: Bool) -> List<Row> {
   // A named_reader would refuse two unused columns with one title.
   var reader = csv.reader(cleared, ',')
   if not reader.next() { return [] }
-  refuse_hidden_row(reader.row, reader.line)
+  refuse_hidden_row(reader.row, used: [], line: reader.line)
   columns = parse_header(reader.row, with_tones, reader.line)
+  used = columns.used()
   width = reader.row.size
 
   var rows = List<Row>(), lines = Map<(Text, Text), Int>(), tone_lines = Map<(Text, Text), Int>()
@@ -220,7 +244,7 @@ fn parse_rows(text: Str, with_tones: Bool) -> List<Row> {
     invariant every row in rows { lines.has(row.name()) }
 
     line = reader.line
-    refuse_hidden_row(reader.row, line)
+    refuse_hidden_row(reader.row, used, line)
     row = parse_row(reader.row, columns, line)
 
     // A key that's listed twice would be filed twice.

@@ -288,7 +288,8 @@ test "a quoted note may have commas, pitches and several lines" {
   expect parse(text).size == 2
 }
 
-// The rule in NOTES.md, found by writing each cell in turn without its quote marks.
+// The rule for unused cells in NOTES.md, found by writing each cell in turn without its quote
+// marks.
 fn could_hide_a_row(cells: [Text]) -> Bool {
   for column, cell in cells {
     bare = "x,".repeat(column) + cell + ",x".repeat(cells.size - 1 - column)
@@ -364,14 +365,25 @@ table UnusedTitle | title: Str {
   tone            | "tone"
 }
 
+type NotePart = typed(Text) | pitches | line_break
+
+fn NotePart.written(self) -> Text {
+  match self {
+    :typed(text) => text
+    :pitches => ",300,306,"
+    :line_break => "\n"
+  }
+}
+
 test "unused columns change nothing, unless a cell could hide a row" (
-  added: List<(u8, UnusedTitle, Text)>,
+  added: List<(u8, UnusedTitle, List<NotePart>)>,
   with_tones: Bool,
 ) {
   text = "{tone_header}a,1,280,287,dong\nb,2,300,307,"
   var lines = csv.rows(text, ',')
-  for (place, unused, cell) in added {
+  for (place, unused, parts) in added {
     if with_tones and unused is :tone { continue }
+    cell = parts.map(part => part.written()).join("")
     for i, edit cells in lines {
       cells.insert(Int(place) % (cells.size + 1), if i == 0 { unused.title } else { cell })
     }
