@@ -1,9 +1,6 @@
 # Notes
 
 ## Open questions about the spec
-- Does a skipped instrument still count in the scale? The ticket for `--skip` doesn't say. I took it
-  that it does, by rule 2, since it will be played with the others again. So `--skip` can fix fewer
-  pairs than a file without that instrument's rows would.
 - Should a wrapped cell that looks like a hidden row be refused? The ticket on reading files says that
   an unused column, or a line break in a name, never changes the answer. But a note whose second line is
   `a,2,300,306,` is saved just as two stray quote marks are. I kept the refusal, by rule 10.

@@ -77,14 +77,22 @@ Their pairs are in no table or count, and no pair has to match them. Their rows 
 Its keys stay where they are, so no other key can move by more than `--leeway`. That can leave a pair
 unfixed which a file without those rows would fix.
 
+### What it can't protect you from
+- **A second run on filed pitches grants the whole move and leeway again.** It knows nothing of your
+  first readings, so following both sheets can take you past both limits.
+- A word such as "ditto", or a name with a look-alike letter, is a different name, and escapes
+  `--skip`. A ditto *mark* is refused, so write each name out.
+- Two stray quote marks can hide a row that lacks a good pitch, or that has too few cells. Check the
+  sheet's count of pairs against your own.
+
 ### What can be slow
 A gamelan of 100 pairs takes well under a second, and 1,000 pairs about a second. The search is
 exact, so a leeway under a tenth of a cent, with a tolerance and moves of an octave, can take longer.
 
-With `--unison`, 65 pairs with up to six on a tone usually take a twentieth of a second. The slowest
-of 6,500 made-up sets took under two, with moves of 20 to 30 cents and a leeway of 3 to 20. Many
-pairs on one tone are slow: 100 took up to 4 seconds, 200 up to 12, and twenty tones of 50 up to 40.
-So are very many tones: with six pairs on each, 1,000 pairs took 4 seconds, and 3,000 up to 30.
+With `--unison`, 65 pairs with up to six on a tone usually take a twentieth of a second. But **with
+`--unison` and a tolerance, an awkward set of 65 pairs can take most of a minute.** Many pairs on one
+tone are slow: 100 took up to 4 seconds, 200 up to 12, and twenty tones of 50 up to 40. So are very
+many tones: with six pairs on each, 1,000 pairs took 4 seconds, and 3,000 up to 30.
 
 ## How sure it is
 Targets are in steps of 0.01 Hz, and cents are read from a ruler: a list of pitches and their cents
@@ -112,6 +120,7 @@ rule below about skipping, tones or a key's name relies on it.
 **Proved of the sheet** (src/sheet_rules.stet, src/main.stet):
 - It's made from that plan, for the rows that were read from your file and the limits that you gave.
 - No two rows have exactly the same instrument and key.
+- No instrument, key or (with `--unison`) tone is a ditto mark. Which cells count as one is only tested.
 - With `--unison`, two pairs share a tone exactly when their tones have one name and neither is skipped.
 - The rows of the instruments that you name with `--skip` are skipped, and no others. There's no sheet
   if one of those names isn't in the file.
@@ -143,11 +152,13 @@ ratio, `--leeway 0` counts as two millionths of a cent, and is kept to about fou
 
 **Only tested:**
 - Reading the options' text, and turning the file into rows with none lost or changed.
+- Finding the columns by their titles, and that empty rows and unused columns don't change the sheet.
+  NOTES.md has the two exceptions.
 - The messages that refuse a `--skip`, and refusing to skip every instrument.
 - Refusing a tone that's twice on an instrument.
 - All of the table SHARED TONES AFTER FILING.
-- Laying out the cells under their titles, the sheet's heading with its line of skipped names, its
-  totals, and the grams it prints.
+- Laying out the cells under their titles, how odd characters in a name show, the sheet's heading with
+  its line of skipped names, its totals, and the grams it prints.
 - That `--leeway 0` finds the plans that keep the scale exactly.
 - That a good file gets a sheet, and not an error or a panic, and how long that takes.
 
