@@ -153,7 +153,7 @@ ratio, `--leeway 0` counts as two millionths of a cent, and is kept to about fou
 **Only tested:**
 - Reading the options' text, and turning the file into rows with none lost or changed.
 - Finding the columns by their titles, and that empty rows and unused columns don't change the sheet.
-  NOTES.md has the two exceptions.
+  Rule 14 in NOTES.md has the two exceptions.
 - The messages that refuse a `--skip`, and refusing to skip every instrument.
 - Refusing a tone that's twice on an instrument.
 - All of the table SHARED TONES AFTER FILING.

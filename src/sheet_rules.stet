@@ -142,7 +142,7 @@ pub spec fn first_spellings(rows: [Row], count: Int) -> [Text] {
   if is_first_skipped(rows, count - 1) { earlier + [rows[count - 1].instrument] } else { earlier }
 }
 
-// Rule 10: each skipped instrument is named once, ordered and spelled as it first appears.
+// Rule 9: each skipped instrument is named once, ordered and spelled as it first appears.
 pub spec fn names_skipped(names: [Text], rows: [Row]) -> Bool {
   names == first_spellings(rows, rows.size) and every row in rows {
     if row.pair.is_skipped {
