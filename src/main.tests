@@ -667,3 +667,149 @@ test "a used column that's there twice is refused by name" with scenarios {
   file = "instrument,key,low_hz,high_hz,LOW_HZ\nugal,1,280,286,281\n"
   expect_refusal("", file, "line 1: two columns are named low_hz")
 }
+
+test "a crossed pair is to be measured again, whether or not it can be fixed" with scenarios {
+  file = """
+    instrument,key,low_hz,high_hz
+    jublag,1 ding,278,285
+    jublag,2 dong,305,298
+    kantilan,9 dang,1766,1764.5
+    """
+  expected = """
+    BENCH SHEET
+    Beat wanted: 7.00 Hz
+    A key may move 20.00 cents, and an interval may change 10.00.
+
+    MEASURE AGAIN BEFORE YOU FILE
+    Instrument  Key      Low Hz  High Hz  Beat Hz
+    jublag      2 dong   305.00   298.00    -7.00  low is above high: were they swapped?
+    kantilan    9 dang  1766.00  1764.50    -1.50  low is above high: were they swapped?
+
+    TO FILE (raise at the ends, lower under the middle)
+    Instrument  Key     Partner  Do     From Hz    To Hz  Cents  Grams        Beat Hz
+    kantilan    9 dang  low      LOWER  1766.00  1757.50  -8.35  0.273  -1.50 -> 7.00
+
+    CAN'T BE FIXED WITHIN YOUR LIMITS: LEAVE ALONE
+    Instrument  Key     Low Hz  High Hz  Beat Hz
+    jublag      2 dong  305.00   298.00    -7.00  its keys may not move far enough
+
+    ALREADY EVEN: LEAVE ALONE
+    Instrument  Key     Low Hz  High Hz  Beat Hz
+    jublag      1 ding  278.00   285.00     7.00
+
+    Pairs that will beat evenly: 2 of 3
+    Bronze to file off: about 0.273 g
+    Largest change to an interval: 8.35 cents
+
+    """
+  expect_sheet("--leeway 10", file, 1, expected)
+}
+
+test "a skipped instrument still holds the scale" with scenarios {
+  file = """
+    instrument,key,low_hz,high_hz
+    ugal,5 ding,280,287
+    jegogan,1 ding,140,145
+    jublag,2 dong,297.4,305
+    """
+  expected = """
+    BENCH SHEET
+    Beat wanted: 7.00 Hz
+    A key may move 20.00 cents, and an interval may change 10.00.
+    Skipped, so leave alone: ugal
+
+    TO FILE (raise at the ends, lower under the middle)
+    Instrument  Key     Partner  Do     From Hz   To Hz  Cents  Grams       Beat Hz
+    jublag      2 dong  high     LOWER   305.00  304.40  -3.40  0.645  7.60 -> 7.00
+
+    CAN'T BE FIXED WITHIN YOUR LIMITS: LEAVE ALONE
+    Instrument  Key     Low Hz  High Hz  Beat Hz
+    jegogan     1 ding  140.00   145.00     5.00  fixing it as well would bend the scale too far
+
+    Pairs that will beat evenly: 1 of 2
+    Bronze to file off: about 0.645 g
+    Largest change to an interval: 3.40 cents
+
+    """
+  expect_sheet("--leeway 10 --skip ugal", file, 1, expected)
+}
+
+test "with no leeway, keys move by exactly the same ratio" with scenarios {
+  file = """
+    instrument,key,low_hz,high_hz
+    pemade,1 dong,300,306
+    pemade,4 dang,450,455.5
+    """
+  expected = """
+    BENCH SHEET
+    Beat wanted: 7.00 Hz
+    A key may move 20.00 cents, and an interval may change 0.00.
+
+    TO FILE (raise at the ends, lower under the middle)
+    Instrument  Key     Partner  Do     From Hz   To Hz  Cents  Grams       Beat Hz
+    pemade      1 dong  low      LOWER   300.00  299.00  -5.78  1.111  6.00 -> 7.00
+    pemade      4 dang  low      LOWER   450.00  448.50  -5.78  0.741  5.50 -> 7.00
+
+    Pairs that will beat evenly: 2 of 2
+    Bronze to file off: about 1.852 g
+    Largest change to an interval: 0.00 cents
+
+    """
+  expect_sheet("--leeway 0", file, 0, expected)
+}
+
+test "a spreadsheet's export is read, with a wrapped note and an empty row" with scenarios {
+  file = """
+    \u{feff}Key,high_hz,Instrument,low_hz,notes\r
+    5 ding,286,ugal,280,"was 281, 287,\r
+    then 280, 286, worn"\r
+    ,,,,\r
+    6 dong,307,ugal,300,\r
+
+    """
+  expected = """
+    BENCH SHEET
+    Beat wanted: 7.00 Hz
+    A key may move 20.00 cents, and an interval may change 10.00.
+
+    TO FILE (raise at the ends, lower under the middle)
+    Instrument  Key     Partner  Do     From Hz   To Hz  Cents  Grams       Beat Hz
+    ugal        5 ding  low      LOWER   280.00  279.00  -6.19  1.276  6.00 -> 7.00
+
+    ALREADY EVEN: LEAVE ALONE
+    Instrument  Key     Low Hz  High Hz  Beat Hz
+    ugal        6 dong  300.00   307.00     7.00
+
+    Pairs that will beat evenly: 2 of 2
+    Bronze to file off: about 1.276 g
+    Largest change to an interval: 6.19 cents
+
+    """
+  expect_sheet("--leeway 10", file, 0, expected)
+}
+
+test "a row that stray quote marks have hidden is refused" with scenarios {
+  file = """
+    instrument,key,low_hz,high_hz,notes
+    ugal,1,280,286,worn
+    ugal,2,300,306,"
+    ugal,3,330,337,"
+
+    """
+  expect_refusal("", file, "line 3: a quote mark hides the next row inside a cell")
+}
+
+test "a row that has only a note is refused" with scenarios {
+  file = "instrument,key,low_hz,high_hz,notes\nugal,1,280,286,\n,,,,measure the rest\n"
+  expect_refusal("", file, "line 3: instrument is blank")
+}
+
+test "a row that lacks an unused cell is refused" with scenarios {
+  file = "instrument,key,low_hz,high_hz,notes\nugal,1,280,286,\nugal,2,300,306\n"
+  expect_refusal("", file, "a row has a different number of cells than the header, on line 3")
+}
+
+test "a column that's there twice is named before one that's missing" with scenarios {
+  file = "key,low_hz,high_hz,High_Hz\n1,280,286,287\n"
+  expect_refusal("", file, "line 1: two columns are named high_hz")
+}
