@@ -1,7 +1,7 @@
 // Says what a plan does to each pair, and why.
 import ./beating { Target, as_measured, cheapest }
 import ./job { Job }
-import ./readings { Pair }
+import ./pairs { Pair }
 import ./rules
 import ./search
 

@@ -1,6 +1,6 @@
 // Tunes one pair, given the pitches that each of its keys may take.
 import ./filing { Nanograms, lowering_rate, raising_rate }
-import ./readings { Pair }
+import ./pairs { Pair }
 import ./ruler { Centihertz, Reading, Span }
 
 part proofs/beating

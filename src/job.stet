@@ -1,7 +1,7 @@
 // What the tuner asks for: the pairs as they were measured, and the limits on tuning them.
 import ./beating { Beats }
 import ./matching { Unison }
-import ./readings { Pair }
+import ./pairs { Pair }
 import ./ruler { Allowance, Ruler }
 
 pub data Limits {

@@ -6,7 +6,8 @@ import system
 import ./beating { Beats }
 import ./cents
 import ./job { Job, Limits }
-import ./readings { Hertz }
+import ./readings
+import ./ruler { Hertz }
 import ./rules
 import ./search
 import ./sheet

@@ -6,7 +6,7 @@
 // long as that saves bronze. The filing is convex, so where it stops, no other window is cheaper.
 import ./beating { Beats, Target, as_measured, bronze_for, cheapest, filing_for, is_candidate }
 import ./filing
-import ./readings { Pair }
+import ./pairs { Pair }
 import ./ruler { Centihertz, Span }
 import ./rules { left_out_count }
 

@@ -1,11 +1,9 @@
 // Reads the tuner's measurements, which are CSV with a row for each pair of matching keys.
 import csv
 import unicode
-import ./ruler { Reading }
-
-// Two matching keys. `low` is on the pengumbang and `high` is on the pengisep, whichever of them
-// measures higher today. A skipped pair can't be filed, but it's still part of the scale.
-pub data Pair { low: Reading, high: Reading, is_skipped: Bool = false }
+import ./names { is_blank, is_ditto, name_key }
+import ./pairs { Pair }
+import ./ruler { Hertz, Reading, to_reading }
 
 // Two rows have the same tone if its `key` is the same, however each spells it.
 pub data ToneName { spelling: Text, key: Text }
@@ -34,49 +32,9 @@ pub data BadReadings { message: Text }
 // Where each used column is in a row. `tone` is none if tones are ignored.
 data Columns { instrument: Size, key: Size, low_hz: Size, high_hz: Size, tone: Size? }
 
-pub type Hertz = Decimal(2)
-
 const no_pairs = "there are no pairs to tune"
 
 const separators = ascii_set(",\n")
-
-const ditto_marks: List<Char> = ['"', '\'', '“', '”', '‘', '’', '\u{3003}']
-
-// A name as the sheet shows it: a tab or a line break is a space, a direction mark is left out, and
-// any other control character is U+FFFD. Reading a file has already made each CR LF one LF.
-pub fn printable(name: Str) -> Text {
-  var text = ""
-  for c in name.chars {
-    if not c.is_unsafe_to_print() {
-      text.push_char(c)
-    } else if c.is_space() {
-      text.push(' ')
-    } else if not unicode.is_default_ignorable(c) {
-      text.push_char('\u{fffd}')
-    }
-  }
-
-  text
-}
-
-// Names are compared by the words that the sheet shows, since that's all that the tuner has to go
-// by.
-fn name_key(name: Str) -> Text {
-  var seen = ""
-  for c in printable(name).chars {
-    if not unicode.is_default_ignorable(c) { seen.push_char(c) }
-  }
-
-  unicode.name_key(unicode.words(seen).join(" "))
-}
-
-fn is_blank(cell: Str) -> Bool {
-  cell.chars.all(c => c.is_space() or unicode.is_default_ignorable(c))
-}
-
-fn is_ditto(name: Str) -> Bool {
-  not is_blank(name) and name_key(name).chars.all(c => c == ' ' or ditto_marks.has(c))
-}
 
 fn parse_name(cell: Str, column: Str, line: Int) -> Text {
   claim if succeeds { not is_ditto(result) }
@@ -97,8 +55,6 @@ fn parse_tone(cell: Str, line: Int) -> ToneName? {
   if is_blank(cell) { return none }
   ToneName { spelling: parse_name(cell, "tone", line), key: name_key(cell) }
 }
-
-fn to_reading(cell: Str) -> Reading? { Reading.of((try Hertz.read(cell.trim())).units) }
 
 fn parse_reading(cell: Str, column: Str, line: Int) -> Reading {
   to_reading(cell) else fail BadReadings {

@@ -7,8 +7,13 @@ part proofs/ruler
 // Pitches and beat rates are whole hundredths of a hertz.
 pub type Centihertz = Int
 
+// The same, as the tuner reads and writes them.
+pub type Hertz = Decimal(2)
+
 // A measured pitch is one that can be heard: 20 Hz to 20,000 Hz.
 pub type Reading = Centihertz where 2000 <= it <= 2_000_000
+
+pub fn to_reading(cell: Str) -> Reading? { Reading.of((try Hertz.read(cell.trim())).units) }
 
 // A limit on a change of pitch or of an interval, up to an octave.
 pub type Allowance = Microcents where 0 <= it <= cents.octave

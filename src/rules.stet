@@ -1,7 +1,7 @@
 // The rules of NOTES.md, as claims state them. Each takes a job and a target for each of its pairs.
 import ./beating { Target, as_measured, bronze_for }
 import ./job { Job }
-import ./readings { Pair }
+import ./pairs { Pair }
 
 // The interval between two pitches.
 pub spec fn interval(job: Job, from: Int, to: Int) -> Int {

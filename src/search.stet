@@ -13,7 +13,7 @@ import ./cents { Microcents }
 import ./clusters
 import ./job { Job, is_group, pairs_of }
 import ./matching { Member, Tone }
-import ./readings { Pair }
+import ./pairs { Pair }
 import ./ruler { Allowance, Reading }
 import ./rules
 

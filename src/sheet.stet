@@ -5,8 +5,9 @@ import ./beating { Target, as_measured, filing_for }
 import ./cents { Microcents }
 import ./filing
 import ./job { Job, Limits }
-import ./readings { Hertz, Row, printable }
-import ./ruler { Centihertz, Reading }
+import ./names { printable }
+import ./readings { Row }
+import ./ruler { Centihertz, Hertz, Reading }
 import ./rules
 import ./search
 import ./sheet_rules
