@@ -7,10 +7,13 @@ import ./beating { Beats }
 import ./cents
 import ./job { Job, Limits }
 import ./readings
+import ./refusal { BadReadings }
+import ./rows { Row, tone_numbers }
 import ./ruler { Hertz }
 import ./rules
 import ./search
 import ./sheet
+import ./skipping
 
 type BeatRate = Hertz where 0 < it <= 20_000, "must be above 0 and at most 20000"
 type Tolerance = Hertz where 0 <= it, "can't be negative"
@@ -59,13 +62,13 @@ spec fn is_sheet_for(text: [u8], options: Options) -> Bool {
   }
 }
 
-spec fn were_read_from(rows: [readings.Row], options: Options) -> Bool {
+spec fn were_read_from(rows: [Row], options: Options) -> Bool {
   any io.read_text(path, _) returned contents {
     path == options.file.path() and any readings.parse(parsed, with_tones) returned found {
       parsed == contents
         and with_tones == (options.unison is not none)
-        and readings.has_instruments(found, options.skip)
-        and readings.are_marked(rows, found, options.skip)
+        and skipping.has_instruments(found, options.skip)
+        and skipping.are_marked(rows, found, options.skip)
     }
   }
 }
@@ -91,9 +94,9 @@ fn advise(options: Options) -> Bool {
   }
 
   measured = readings.parse(io.read_text(options.file.path()), options.unison is not none)
-  rows = readings.skip(measured, options.skip)
+  rows = skipping.skip(measured, options.skip)
   prove were_read_from(rows, options)
-  job = Job(rows.map(row => row.pair), readings.tone_numbers(rows), options.limits())
+  job = Job(rows.map(row => row.pair), tone_numbers(rows), options.limits())
   targets = search.best_targets(job)
   io.write_stdout(sheet.compose(rows, job, targets).text())
   for i, pair in job.pairs {
@@ -129,7 +132,7 @@ fn main() -> u8 {
   is_all_in_tune = advise(options) catch e {
     return match e {
       io.Error(problem) => report_error("{problem}")
-      readings.BadReadings(problem) => report_error(problem.message)
+      BadReadings(problem) => report_error(problem.message)
       cents.ConversionFailed(_) =>
         report_error("glibc's log2 and exp2 disagree, so there's no advice")
     }

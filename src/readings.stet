@@ -3,36 +3,12 @@ import csv
 import unicode
 import ./names { is_blank, is_ditto, name_key }
 import ./pairs { Pair }
+import ./refusal { BadReadings }
+import ./rows { Row, ToneName, has_distinct_names, has_no_dittos }
 import ./ruler { Hertz, Reading, to_reading }
-
-// Two rows have the same tone if its `key` is the same, however each spells it.
-pub data ToneName { spelling: Text, key: Text }
-
-// A row with no tone stands alone.
-pub data Row { instrument: Text, key: Text, pair: Pair, tone: ToneName? = none }
-
-pub spec fn has_distinct_names(rows: [Row]) -> Bool {
-  every i, a in rows {
-    every j, b in rows {
-      if a.instrument == b.instrument and a.key == b.key { i == j }
-    }
-  }
-}
-
-pub spec fn has_no_dittos(rows: [Row]) -> Bool {
-  every row in rows {
-    not is_ditto(row.instrument)
-      and not is_ditto(row.key)
-      and if row.tone is some(tone) { not is_ditto(tone.spelling) }
-  }
-}
-
-pub data BadReadings { message: Text }
 
 // Where each used column is in a row. `tone` is none if tones are ignored.
 data Columns { instrument: Size, key: Size, low_hz: Size, high_hz: Size, tone: Size? }
-
-const no_pairs = "there are no pairs to tune"
 
 const separators = ascii_set(",\n")
 
@@ -40,12 +16,10 @@ fn parse_name(cell: Str, column: Str, line: Int) -> Text {
   claim if succeeds { not is_ditto(result) }
 
   name = unicode.trim(cell)
-  if is_blank(name) {
-    fail BadReadings { message: "line {line}: {column} is blank" }
-  }
+  if is_blank(name) { fail refusal.on_line(line, "{column} is blank") }
 
   if is_ditto(name) {
-    fail BadReadings { message: "line {line}: {column} is a ditto mark, so write it out" }
+    fail refusal.on_line(line, "{column} is a ditto mark, so write it out")
   }
 
   name
@@ -57,9 +31,8 @@ fn parse_tone(cell: Str, line: Int) -> ToneName? {
 }
 
 fn parse_reading(cell: Str, column: Str, line: Int) -> Reading {
-  to_reading(cell) else fail BadReadings {
-    message: "line {line}: {column} must be from 20 to 20000, with at most two decimals",
-  }
+  to_reading(cell)
+    else fail refusal.on_line(line, "{column} must be from 20 to 20000, with at most two decimals")
 }
 
 // How many lines of this cell could be rows if its quote marks are stray. Such a line has enough
@@ -86,7 +59,7 @@ fn refuse_hidden_row(cells: [Text], used: [Size], line: Int) {
         and cell.count(",") >= cells.size - 1
         and cell.split_in(separators).count(part => to_reading(name_key(part)) is not none) >= 2
         and (used.has(column) or count_possible_rows(cell, column, cells.size) >= 2) {
-      fail BadReadings { message: "line {line}: a quote mark hides the next row inside a cell" }
+      fail refusal.on_line(line, "a quote mark hides the next row inside a cell")
     }
   }
 }
@@ -99,7 +72,7 @@ fn Columns.used(self) -> List<Size> {
 
 fn find_column(titles: [Text], column: Str, line: Int) -> Size {
   titles.find_where(title => title == column)
-    else fail BadReadings { message: "line {line}: there's no column named {column}" }
+    else fail refusal.on_line(line, "there's no column named {column}")
 }
 
 fn parse_header(cells: [Text], with_tones: Bool, line: Int) -> Columns {
@@ -107,7 +80,7 @@ fn parse_header(cells: [Text], with_tones: Bool, line: Int) -> Columns {
   for column in ["instrument", "key", "low_hz", "high_hz", "tone"] {
     is_used = with_tones or column != "tone"
     if is_used and titles.count(title => title == column) > 1 {
-      fail BadReadings { message: "line {line}: two columns are named {column}" }
+      fail refusal.on_line(line, "two columns are named {column}")
     }
   }
 
@@ -137,11 +110,6 @@ fn parse_row(cells: [Text], columns: Columns, line: Int) -> Row {
     tone: if columns.tone is some(tone) { parse_tone(cells[tone], line) } else { none },
   }
 }
-
-// Two rows are of one instrument if this is the same, however each spells it.
-pub fn Row.instrument_key(self) -> Text { name_key(@instrument) }
-
-fn Row.name(self) -> (Text, Text) { (@instrument_key(), name_key(@key)) }
 
 // Some spreadsheets quote every cell, even in an empty row.
 fn is_empty_row(row: Str) -> Bool {
@@ -206,16 +174,15 @@ fn parse_rows(text: Str, with_tones: Bool) -> List<Row> {
     // A key that's listed twice would be filed twice.
     name = row.name()
     if lines.get(name) is some(earlier) {
-      fail BadReadings {
-        message: "line {line}: {row.instrument} {row.key} is already on line {earlier}",
-      }
+      fail refusal.on_line(line, "{row.instrument} {row.key} is already on line {earlier}")
     }
 
     if row.tone is some(tone) {
       if tone_lines.get((name.0, tone.key)) is some(earlier) {
-        fail BadReadings {
-          message: "line {line}: {row.instrument} already has the tone {tone.spelling}, on line {earlier}",
-        }
+        fail refusal.on_line(
+          line,
+          "{row.instrument} already has the tone {tone.spelling}, on line {earlier}",
+        )
       }
 
       tone_lines[(name.0, tone.key)] = line
@@ -245,88 +212,6 @@ pub fn parse(text: Str, with_tones: Bool = false) -> List<Row> {
     }
   }
 
-  if rows.is_empty() { fail BadReadings { message: no_pairs } }
+  if rows.is_empty() { fail refusal.no_pairs() }
   rows
-}
-
-spec fn is_named(row: Row, instruments: [Text]) -> Bool {
-  any name in instruments { name_key(name) == row.instrument_key() }
-}
-
-pub spec fn has_instruments(rows: [Row], instruments: [Text]) -> Bool {
-  every name in instruments {
-    any row in rows { row.instrument_key() == name_key(name) }
-  }
-}
-
-// The rows of these instruments are skipped and have no tone, and nothing else has changed.
-pub spec fn are_marked(marked: [Row], rows: [Row], instruments: [Text]) -> Bool {
-  marked.size == rows.size and every i, row in rows {
-    marked[i]
-      == if is_named(row, instruments) {
-        Row { ..row, pair: Pair { ..row.pair, is_skipped: true }, tone: none }
-      } else {
-        row
-      }
-  }
-}
-
-// Marks the pairs of these instruments as skipped. Each then stands alone, so none has to match it.
-pub fn skip(rows: [Row], instruments: [Text]) -> List<Row> {
-  claim if succeeds { are_marked(result, rows, instruments) }
-  claim succeeds
-    == (has_instruments(rows, instruments)
-      and any row in rows { not row.pair.is_skipped and not is_named(row, instruments) })
-
-  in_file = Set.of(rows.map(row => row.instrument_key()))
-  for name in instruments {
-    if not in_file.has(name_key(name)) {
-      fail BadReadings { message: "--skip: the file has no instrument named \"{name}\"" }
-    }
-  }
-
-  skipped = Set.of(instruments.map(name => name_key(name)))
-  marked = rows.map(row => {
-    if skipped.has(row.instrument_key()) {
-      Row { ..row, pair: Pair { ..row.pair, is_skipped: true }, tone: none }
-    } else {
-      row
-    }
-  })
-
-  if marked.all(row => row.pair.is_skipped) { fail BadReadings { message: no_pairs } }
-  marked
-}
-
-spec fn have_same_tone(a: Row, b: Row) -> Bool {
-  a.tone is some(first) and b.tone is some(second) and first.key == second.key
-}
-
-pub spec fn are_tones_of(numbers: [Int], rows: [Row]) -> Bool {
-  numbers.size == rows.size and every i, a in rows {
-    every j, b in rows {
-      (numbers[i] == numbers[j]) == (i == j or have_same_tone(a, b))
-    }
-  }
-}
-
-// For each row, the index of the first row of its tone, or its own if it stands alone.
-pub fn tone_numbers(rows: [Row]) -> List<Int> {
-  claim are_tones_of(result, rows)
-
-  var numbers = List<Int>(), firsts = Map<Text, Int>()
-  for i, row in rows {
-    invariant numbers.size == i
-    invariant every key, first in firsts {
-      0 <= first < i and rows[first].tone is some(tone) and tone.key == key
-    }
-
-    invariant every j, number in numbers {
-      if rows[j].tone is some(tone) { firsts.get(tone.key) == number } else { number == j }
-    }
-
-    numbers.push(if row.tone is some(tone) { firsts.get_or_insert(tone.key, i) } else { i })
-  }
-
-  numbers
 }

@@ -1,4 +1,6 @@
 import random
+import ./rows { tone_numbers }
+import ./skipping { skip }
 
 const header = "instrument,key,low_hz,high_hz\n"
 const hidden_row = "line 2: a quote mark hides the next row inside a cell"

@@ -6,7 +6,7 @@ import ./cents { Microcents }
 import ./filing
 import ./job { Job, Limits }
 import ./names { printable }
-import ./readings { Row }
+import ./rows { Row, has_distinct_names, has_no_dittos }
 import ./ruler { Centihertz, Hertz, Reading }
 import ./rules
 import ./search
@@ -107,7 +107,7 @@ fn instruction(job: Job, entry: Entry, partner: Str, from: Reading, to: Centiher
 }
 
 fn keys_to_file(job: Job, entries: [Entry]) -> List<List<Text>> {
-  proved require has_distinct_names(entries)
+  proved require are_distinct(entries)
   claim lists_moves_up_to(result, job, entries, entries.size)
 
   var lines = List<List<Text>>()
@@ -129,7 +129,7 @@ fn keys_to_file(job: Job, entries: [Entry]) -> List<List<Text>> {
 
 // Lists the pairs for which `note` has something to say.
 fn pairs_noted(entries: [Entry], note: fn(Entry) -> Text?) -> List<List<Text>> {
-  proved require has_distinct_names(entries)
+  proved require are_distinct(entries)
   claim every entry in entries {
     sheet_rules.lines_for(result, entry.row) == sheet_rules.once_if(note(entry) is not none)
   }
@@ -228,8 +228,8 @@ fn entries_for(rows: [Row], job: Job, targets: [Target]) -> List<Entry> {
 
 pub fn compose(rows: [Row], job: Job, targets: [Target]) -> Sheet {
   require rows.size == job.pairs.size == targets.size
-  proved require readings.has_distinct_names(rows) and sheet_rules.is_job_for(job, rows)
-  proved require readings.has_no_dittos(rows)
+  proved require has_distinct_names(rows) and sheet_rules.is_job_for(job, rows)
+  proved require has_no_dittos(rows)
   proved require rules.is_best(job, targets)
   claim sheet_rules.lists_moves(result.to_file, rows, job, targets)
   claim sheet_rules.lists_left_out(result.left_out, rows, job, targets)

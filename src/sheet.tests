@@ -1,6 +1,9 @@
 import ./beating { Beats }
 import ./cents { cent }
 import ./matching { Unison }
+import ./readings
+import ./rows { tone_numbers }
+import ./skipping
 
 fn sheet_for(
   lines: Str,
@@ -11,10 +14,10 @@ fn sheet_for(
 ) -> Text {
   tone_column = if unison is none { "" } else { ",tone" }
   parsed = readings.parse("instrument,key,low_hz,high_hz{tone_column}\n{lines}", unison is not none)
-  rows = readings.skip(parsed, skip)
+  rows = skipping.skip(parsed, skip)
   beats = Beats { slowest: 700, fastest: 700 }
   limits = Limits { beats, max_move: max_move * cent, leeway: leeway * cent, unison }
-  job = Job(rows.map(row => row.pair), readings.tone_numbers(rows), limits)
+  job = Job(rows.map(row => row.pair), tone_numbers(rows), limits)
   compose(rows, job, search.best_targets(job)).text()
 }
 

@@ -1,14 +1,14 @@
 // What the bench sheet has to say, as claims state it. A line of a table is a list of its cells.
 import ./beating { Target }
 import ./job { Job }
-import ./readings { Row }
+import ./rows { Row, are_tones_of }
 import ./rules
 
 // The job's pairs are those of the file's rows, in order, and share a tone just where they do.
 pub spec fn is_job_for(job: Job, rows: [Row]) -> Bool {
   job.pairs.size == rows.size
     and every i, row in rows { job.pairs[i] == row.pair }
-    and readings.are_tones_of(job.tones, rows)
+    and are_tones_of(job.tones, rows)
 }
 
 pub spec fn hertz(centihertz: Int) -> [u8] { fixed_point_text(centihertz, 2) }

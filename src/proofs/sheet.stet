@@ -9,7 +9,7 @@ spec fn are_entries_for(entries: [Entry], rows: [Row], job: Job, targets: [Targe
   }
 }
 
-spec fn has_distinct_names(entries: [Entry]) -> Bool {
+spec fn are_distinct(entries: [Entry]) -> Bool {
   every i, a in entries {
     every j, b in entries {
       if a.row.instrument == b.row.instrument and a.row.key == b.row.key { i == j }
