@@ -1,38 +1,38 @@
 // Reads the tuner's measurements, which are CSV with a row for each pair of matching keys.
 import csv
 import unicode
+import ./columns { Column, Header }
 import ./names { is_blank, is_ditto, name_key }
 import ./pairs { Pair }
 import ./refusal { BadReadings }
 import ./rows { Row, ToneName, has_distinct_names, has_no_dittos }
 import ./ruler { Hertz, Reading, to_reading }
 
-// Where each used column is in a row. `tone` is none if tones are ignored.
-data Columns { instrument: Size, key: Size, low_hz: Size, high_hz: Size, tone: Size? }
-
 const separators = ascii_set(",\n")
 
-fn parse_name(cell: Str, column: Str, line: Int) -> Text {
+fn parse_name(cells: [Text], header: Header, column: Column, line: Int) -> Text {
   claim if succeeds { not is_ditto(result) }
 
-  name = unicode.trim(cell)
-  if is_blank(name) { fail refusal.on_line(line, "{column} is blank") }
-
+  name = unicode.trim(header.cell(cells, column))
+  if is_blank(name) { fail refusal.on_line(line, "{column.name} is blank") }
   if is_ditto(name) {
-    fail refusal.on_line(line, "{column} is a ditto mark, so write it out")
+    fail refusal.on_line(line, "{column.name} is a ditto mark, so write it out")
   }
 
   name
 }
 
-fn parse_tone(cell: Str, line: Int) -> ToneName? {
+fn parse_tone(cells: [Text], header: Header, line: Int) -> ToneName? {
+  cell = header.cell(cells, :tone)
   if is_blank(cell) { return none }
-  ToneName { spelling: parse_name(cell, "tone", line), key: name_key(cell) }
+  ToneName { spelling: parse_name(cells, header, :tone, line), key: name_key(cell) }
 }
 
-fn parse_reading(cell: Str, column: Str, line: Int) -> Reading {
-  to_reading(cell)
-    else fail refusal.on_line(line, "{column} must be from 20 to 20000, with at most two decimals")
+fn parse_reading(cells: [Text], header: Header, column: Column, line: Int) -> Reading {
+  to_reading(header.cell(cells, column)) else fail refusal.on_line(
+    line,
+    "{column.name} must be from 20 to 20000, with at most two decimals",
+  )
 }
 
 // How many lines of this cell could be rows if its quote marks are stray. Such a line has enough
@@ -64,50 +64,23 @@ fn refuse_hidden_row(cells: [Text], used: [Size], line: Int) {
   }
 }
 
-fn Columns.used(self) -> List<Size> {
-  var used: List<Size> = [@instrument, @key, @low_hz, @high_hz]
-  if @tone is some(tone) { used.push(tone) }
-  used
-}
-
-fn find_column(titles: [Text], column: Str, line: Int) -> Size {
-  titles.find_where(title => title == column)
-    else fail refusal.on_line(line, "there's no column named {column}")
-}
-
-fn parse_header(cells: [Text], with_tones: Bool, line: Int) -> Columns {
-  titles = cells.map(cell => name_key(cell))
-  for column in ["instrument", "key", "low_hz", "high_hz", "tone"] {
-    is_used = with_tones or column != "tone"
-    if is_used and titles.count(title => title == column) > 1 {
-      fail refusal.on_line(line, "two columns are named {column}")
-    }
-  }
-
-  Columns {
-    instrument: find_column(titles, "instrument", line),
-    key: find_column(titles, "key", line),
-    low_hz: find_column(titles, "low_hz", line),
-    high_hz: find_column(titles, "high_hz", line),
-    tone: if with_tones { find_column(titles, "tone", line) } else { none },
-  }
-}
-
-fn parse_row(cells: [Text], columns: Columns, line: Int) -> Row {
+fn parse_row(cells: [Text], header: Header, line: Int) -> Row {
   // Each reading is the number in its own column.
   claim if succeeds {
-    Hertz.read(cells[columns.low_hz].trim()) == Hertz.units(result.pair.low)
-      and Hertz.read(cells[columns.high_hz].trim()) == Hertz.units(result.pair.high)
+    header.places.get(:low_hz) is some(low_place)
+      and header.places.get(:high_hz) is some(high_place)
+      and Hertz.read(cells[low_place].trim()) == Hertz.units(result.pair.low)
+      and Hertz.read(cells[high_place].trim()) == Hertz.units(result.pair.high)
   }
 
   Row {
-    instrument: parse_name(cells[columns.instrument], "instrument", line),
-    key: parse_name(cells[columns.key], "key", line),
+    instrument: parse_name(cells, header, :instrument, line),
+    key: parse_name(cells, header, :key, line),
     pair: Pair {
-      low: parse_reading(cells[columns.low_hz], "low_hz", line),
-      high: parse_reading(cells[columns.high_hz], "high_hz", line),
+      low: parse_reading(cells, header, :low_hz, line),
+      high: parse_reading(cells, header, :high_hz, line),
     },
-    tone: if columns.tone is some(tone) { parse_tone(cells[tone], line) } else { none },
+    tone: if header.has(:tone) { parse_tone(cells, header, line) } else { none },
   }
 }
 
@@ -159,17 +132,16 @@ fn parse_rows(text: Str, with_tones: Bool) -> List<Row> {
   var reader = csv.reader(cleared, ',')
   if not reader.next() { return [] }
   refuse_hidden_row(reader.row, used: [], line: reader.line)
-  columns = parse_header(reader.row, with_tones, reader.line)
-  used = columns.used()
-  width = reader.row.size
+  header = Header.parse(reader.row, with_tones, reader.line)
+  used = header.places.values()
 
   var rows = List<Row>(), lines = Map<(Text, Text), Int>(), tone_lines = Map<(Text, Text), Int>()
-  while next_row(edit reader, width) {
+  while next_row(edit reader, header.width) {
     invariant every row in rows { lines.has(row.name()) }
 
     line = reader.line
     refuse_hidden_row(reader.row, used, line)
-    row = parse_row(reader.row, columns, line)
+    row = parse_row(reader.row, header, line)
 
     // A key that's listed twice would be filed twice.
     name = row.name()
