@@ -31,6 +31,8 @@ pub fn Header.parse(cells: [Text], with_tones: Bool, line: Int) -> Header {
 
 pub fn Header.has(self, column: Column) -> Bool { @places.has(column) }
 
+pub fn Header.is_used_at(self, place: Size) -> Bool { @places.any((_, used) => used == place) }
+
 // A row's cell in one of the used columns.
 pub fn Header.cell(self, cells: [Text], column: Column) -> Str {
   cells[@places.get(column) else panic("the column is used")]

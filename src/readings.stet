@@ -2,13 +2,13 @@
 import csv
 import unicode
 import ./columns { Column, Header }
+import ./empty_rows
+import ./hidden_rows
 import ./names { is_blank, is_ditto, name_key }
 import ./pairs { Pair }
 import ./refusal { BadReadings }
 import ./rows { Row, ToneName, has_distinct_names, has_no_dittos }
 import ./ruler { Hertz, Reading, to_reading }
-
-const separators = ascii_set(",\n")
 
 fn parse_name(cells: [Text], header: Header, column: Column, line: Int) -> Text {
   claim if succeeds { not is_ditto(result) }
@@ -35,35 +35,6 @@ fn parse_reading(cells: [Text], header: Header, column: Column, line: Int) -> Re
   )
 }
 
-// How many lines of this cell could be rows if its quote marks are stray. Such a line has enough
-// commas for a pair, or is as wide as a row along with the cells beside it.
-fn count_possible_rows(cell: Str, column: Size, width: Size) -> Int {
-  lines = cell.split('\n').list()
-  var rows = 0
-  for i, line in lines {
-    commas = line.count(",")
-    before = if i == 0 { column } else { 0 }
-    after = if i == lines.size - 1 { width - 1 - column } else { 0 }
-    if commas >= 3 or before + commas + after >= width - 1 { rows += 1 }
-  }
-
-  rows
-}
-
-// Two stray quote marks, such as dittos, make one cell of all that's between them. If they're on
-// different rows, that cell has a line break, and a row's commas and readings. An honest note may
-// have all those, so in a column that isn't `used`, its lines have to look like rows too.
-fn refuse_hidden_row(cells: [Text], used: [Size], line: Int) {
-  for column, cell in cells {
-    if cell.has('\n')
-        and cell.count(",") >= cells.size - 1
-        and cell.split_in(separators).count(part => to_reading(name_key(part)) is not none) >= 2
-        and (used.has(column) or count_possible_rows(cell, column, cells.size) >= 2) {
-      fail refusal.on_line(line, "a quote mark hides the next row inside a cell")
-    }
-  }
-}
-
 fn parse_row(cells: [Text], header: Header, line: Int) -> Row {
   // Each reading is the number in its own column.
   claim if succeeds {
@@ -82,28 +53,6 @@ fn parse_row(cells: [Text], header: Header, line: Int) -> Row {
     },
     tone: if header.has(:tone) { parse_tone(cells, header, line) } else { none },
   }
-}
-
-// Some spreadsheets quote every cell, even in an empty row.
-fn is_empty_row(row: Str) -> Bool {
-  row.split(',').all(cell => is_blank(cell.strip_prefix(`"`)?.strip_suffix(`"`) else cell))
-}
-
-// Spreadsheets write an empty row as a line of commas, but the reader only skips an empty line.
-fn clear_empty_rows(text: Str) -> Text {
-  var lines = text.trim_prefix("\u{feff}").lines(), first = 0, quote_marks = 0
-  for last in 0..lines.size {
-    // A row goes on while a quote is open, and a line inside it may be part of a name.
-    quote_marks += lines[last].count(`"`)
-    if quote_marks % 2 == 1 { continue }
-    if is_empty_row(lines[first..last + 1].join("\n")) {
-      for i in first..=last { lines[i] = "" }
-    }
-
-    first = last + 1
-  }
-
-  lines.join("\n")
 }
 
 // Reads the next row, if there is one. It has to be as wide as the header.
@@ -126,21 +75,20 @@ fn parse_rows(text: Str, with_tones: Bool) -> List<Row> {
     every row in result { not row.pair.is_skipped }
   }
 
-  cleared = clear_empty_rows(text)
+  cleared = empty_rows.clear(text)
 
   // A named_reader would refuse two unused columns with one title.
   var reader = csv.reader(cleared, ',')
   if not reader.next() { return [] }
-  refuse_hidden_row(reader.row, used: [], line: reader.line)
+  hidden_rows.check_header(reader.row, reader.line)
   header = Header.parse(reader.row, with_tones, reader.line)
-  used = header.places.values()
 
   var rows = List<Row>(), lines = Map<(Text, Text), Int>(), tone_lines = Map<(Text, Text), Int>()
   while next_row(edit reader, header.width) {
     invariant every row in rows { lines.has(row.name()) }
 
     line = reader.line
-    refuse_hidden_row(reader.row, used, line)
+    hidden_rows.check_row(reader.row, header, line)
     row = parse_row(reader.row, header, line)
 
     // A key that's listed twice would be filed twice.
