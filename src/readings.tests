@@ -1,15 +1,8 @@
 import random
-import ./rows { tone_numbers }
+import ./helpers { blank_chars, complaint, header, hidden_row, saved, tone_header }
 import ./skipping { skip }
 
-const header = "instrument,key,low_hz,high_hz\n"
-const hidden_row = "line 2: a quote mark hides the next row inside a cell"
 const sample: Str = embed "../samples/gong-kebyar.csv"
-
-fn complaint(text: Str, with_tones: Bool = false) -> Text {
-  _ = parse(text, with_tones) catch e { return e.message }
-  "accepted"
-}
 
 test "the sample gamelan has 30 pairs" { expect parse(sample).size == 30 }
 
@@ -33,108 +26,13 @@ test "a pitch that's out of range or isn't a number is refused" {
     == "line 2: high_hz must be from 20 to 20000, with at most two decimals"
 }
 
-test "a key can't be listed twice, however it's capitalized" {
-  expect complaint("{header}jublag,ding,280,287\npemade,ding,560,567\nJublag,DING,281,288")
-    == "line 4: Jublag DING is already on line 2"
-}
-
-// Text that's pasted into a spreadsheet can bring these marks along, and the sheet leaves them out.
-test "a key can't be listed twice by way of an invisible direction mark" {
-  mark = each("\u{200e}", "\u{200f}", "\u{61c}")
-  expect complaint("{header}jublag,ding,280,287\njublag,ding{mark},281,288")
-    .ends_with("is already on line 2")
-  expect complaint("{header}jublag,ding,280,287\n{mark}jublag,ding,281,288")
-    .ends_with("is already on line 2")
-}
-
-test "a key can't be listed twice with a zero-width space, or another kind of space" {
-  key = each("1 ding\u{200b}", "\u{feff}1 ding", "1\u{a0}ding", "1  ding")
-  expect complaint("{header}jublag,1 ding,280,286\njublag,{key},280,286")
-    .ends_with("is already on line 2")
-}
-
-test "a name that prints as nothing is blank" {
-  expect complaint("{header}\u{200e},ding,280,286") == "line 2: instrument is blank"
-  expect complaint("{header}jublag,\u{200b},280,286") == "line 2: key is blank"
-}
-
-fn chars_with(property: Str) -> List<Char> {
-  ranges = unicode.property_ranges(property) else panic("that's a property")
-  var chars = List<Char>()
-  for range in ranges.chunks(2) {
-    for code in range[0]..=range[1] {
-      if Char.of(u32(code)) is some(c) { chars.push(c) }
-    }
-  }
-
-  chars
-}
-
-fn blank_chars() -> List<Char> {
-  chars_with("Default_Ignorable_Code_Point") + chars_with("White_Space")
-}
-
-// The name with each invisible character all through it, and with each kind of space.
-fn spellings_of(name: Str) -> List<Text> {
-  var spellings = List<Text>()
-  for c in chars_with("Default_Ignorable_Code_Point") {
-    spellings.push("{c} " + unicode.nfd(name).char_list().map(seen => "{seen}{c}").join(""))
-  }
-
-  for space in chars_with("White_Space").map(c => "{c}") + ["\r\n"] {
-    spellings.extend([" {name} ".replace(" ", space), name.replace(" ", space + space)])
-  }
-
-  spellings
-}
-
-test "a name is what can be seen of it, wherever it's used" {
-  // Wrapped at its spaces, this has a line that looks like an empty row.
-  name = "1 , dèng"
-  for spelling in spellings_of(name) {
-    (plain, odd) = ("\"{name}\"", "\"{spelling}\"")
-    expect complaint("{header}{plain},a,280,286\n{odd},a,281,288").ends_with("already on line 2")
-    expect complaint("{header}a,{odd},280,286\na,{plain},281,288").ends_with("already on line 2")
-
-    lines = "{plain},1,280,286,a\n{odd},2,300,306,{odd}\nb,1,300,306,{plain}"
-    rows = parse(tone_header + lines, with_tones: true)
-    expect tone_numbers(rows) == [0, 1, 1]
-    expect skip(rows, [name]).map(row => row.pair.is_skipped) == [true, true, false]
-    expect skip(rows, [spelling]) == skip(rows, [name])
-  }
-}
-
-test "a title is what can be seen of it" {
-  for title in spellings_of("low_hz") {
-    expect parse("instrument,key,\"{title}\",high_hz\na,b,300,306")[0].pair.low == 30_000
-    expect complaint("instrument,key,low_hz,high_hz,\"{title}\"\na,b,300,306,200")
-      == "line 1: two columns are named low_hz"
-  }
-}
-
-test "a name with nothing to see is blank, wherever it's used" {
-  for c in blank_chars() {
-    expect complaint("{header}\"{c} {c}\",a,280,286") == "line 2: instrument is blank"
-    expect complaint("{header}a,\"{c}\",280,286") == "line 2: key is blank"
-    expect parse("{tone_header}a,b,280,286,\"{c}\"", with_tones: true)[0].tone is none
-    expect parse("{c},\n{header}\"{c}\",,,\na,b,280,286").size == 1
-  }
-}
-
 test "a hidden row is noticed, whatever can't be seen in it" {
   for c in blank_chars() {
     expect complaint("{header}\",1,280{c},286\n\",2,300,306") == hidden_row
   }
 }
 
-test "names that can be told apart are different keys" {
-  keys = ["1", "1\u{307}", "1\u{323}", "11", "1 1", "deng", "dèng", "ᬤᬶᬂ", "ᬤᬸᬂ"]
-  expect parse(header + keys.map(key => "jublag,{key},280,286\n").join("")).size == keys.size
-}
-
-test "blank names, missing columns and empty files are refused" {
-  expect complaint("{header} ,ding,280,287") == "line 2: instrument is blank"
-  expect complaint("{header}jublag,,280,287") == "line 2: key is blank"
+test "a long row, missing columns and empty files are refused" {
   expect complaint("{header}jublag,ding,280,5,287,5").contains("line 2")
   expect complaint("instrument,key,low_hz\na,b,280").contains("high_hz")
   expect complaint(each(header, "")) == "there are no pairs to tune"
@@ -236,31 +134,6 @@ test "ditto marks can't hide a row" {
   expect complaint(text) == "line 3: a quote mark hides the next row inside a cell"
 }
 
-fn quoted(cell: Str) -> Text { `"` + cell.replace(`"`, `""`) + `"` }
-
-// A file of one good row, but for `cell`, which is saved as a spreadsheet would save it.
-fn file_with(column: Str, cell: Str) -> Text {
-  titles = "instrument,key,low_hz,high_hz,tone,notes"
-  row = titles.split(',').map(title => quoted(if title == column { cell } else { "280" }))
-  "{titles}\n{row.join(",")}"
-}
-
-test "a name of only ditto marks is refused, and no other cell that has them" {
-  mark = each("\"", "'", "“", "”", "‘", "’", "\u{3003}")
-  ditto =
-    each("*", "**", " * ' ", "*\t*\n*", "\u{202a}*\u{202c}", "*\u{a0}\u{fe0f}*").replace("*", mark)
-  for column in ["instrument", "key", "tone"] {
-    expect complaint(file_with(column, ditto), with_tones: true)
-      == "line 2: {column} is a ditto mark, so write it out"
-    for name in ["1{ditto}", "{ditto}a{ditto}", "{ditto}-"] {
-      expect complaint(file_with(column, name), with_tones: true) == "accepted"
-    }
-  }
-
-  expect complaint(file_with("notes", ditto), with_tones: true) == "accepted"
-  expect complaint(file_with("tone", ditto)) == "accepted"
-}
-
 test "wherever two stray quote marks are typed, every row is read or the file is refused" {
   var lines: List<List<Text>> = [["instrument", "key", "low_hz", "high_hz", "notes"]]
   for key in 1..=3 { lines.push(["jublag", "{key}", "280", " 286.5", ""]) }
@@ -309,10 +182,6 @@ fn could_hide_a_row(cells: [Text]) -> Bool {
   }
 
   false
-}
-
-fn saved(lines: [List<Text>]) -> Text {
-  lines.map(cells => cells.map(cell => quoted(cell)).join(",")).join("\n")
 }
 
 test "a note of any shape, in any column, is refused only if it could hide a row" {
@@ -404,18 +273,8 @@ test "a row needs a cell for each column, used or not, and no more" {
     == "a row has a different number of cells than the header, on line 2"
 }
 
-const tone_header = "instrument,key,low_hz,high_hz, Tone\n"
-
 test "every pair of the sample has a tone" {
   expect parse(sample, with_tones: true).all(row => row.tone is not none)
-}
-
-test "tones are compared as names are, and keep their spelling" {
-  spelling = each("Dong 2", "dong  2", "dong\u{a0}2", "do\u{200b}ng 2")
-  text = "{tone_header}a,1,280,287,dong 2\nb,1,280,287, {spelling} \nc,1,280,287,d\u{43e}ng 2"
-  rows = parse(text, with_tones: true)
-  expect rows[1].tone?.spelling == spelling
-  expect rows[1].tone?.key == rows[0].tone?.key and rows[2].tone?.key != rows[0].tone?.key
 }
 
 test "an instrument may have any number of blank tones" {
