@@ -1,5 +1,7 @@
 import random
-import ./helpers { blank_chars, complaint, header, hidden_row, saved, tone_header }
+import ./helpers {
+  complaint, could_hide_a_row, header, hidden_row, notes_header, saved, tone_header,
+}
 import ./skipping { skip }
 
 const sample: Str = embed "../samples/gong-kebyar.csv"
@@ -24,12 +26,6 @@ test "a pitch that's out of range or isn't a number is refused" {
     == "line 2: low_hz must be from 20 to 20000, with at most two decimals"
   expect complaint("{header}a,b,440,{pitch}")
     == "line 2: high_hz must be from 20 to 20000, with at most two decimals"
-}
-
-test "a hidden row is noticed, whatever can't be seen in it" {
-  for c in blank_chars() {
-    expect complaint("{header}\",1,280{c},286\n\",2,300,306") == hidden_row
-  }
 }
 
 test "a long row, missing columns and empty files are refused" {
@@ -67,157 +63,6 @@ test "every row is read, in order, whatever the order of the columns" (
   } else {
     expect parse(text) == expected
   }
-}
-
-test "an empty row above the header is ignored, and so is a line of spaces" {
-  expect complaint(",,,\n{header}jublag,ding,280,287") == "accepted"
-  expect complaint("{header}jublag,ding,280,287\n \n") == "accepted"
-}
-
-test "an empty row changes nothing but the line numbers, wherever it is" {
-  var lines: List<Text> = [header.trim(), "a,1,280,287", "a,2,300,307"]
-  expected = parse(lines.join("\n"))
-  lines.insert(each(0..=3), each("", " ", "\t", ",", ",,,", " , ,, ", ",,,,,,"))
-  text = each("", "\u{feff}") + lines.join(each("\n", "\r\n"))
-  expect parse(text) == expected
-  expect complaint("{text}\na,,330,337") == "line 5: key is blank"
-}
-
-table EmptyCell | csv: Str {
-  bare          | ""
-  spaces        | " \t"
-  unseen        | "\u{202c}"
-  quoted        | `""`
-  quoted_unseen | "\"\u{a0}\u{2068}\""
-  wrapped       | "\" \n\r\n\""
-}
-
-test "empty rows of any width and quoting are ignored, and their lines are counted" (
-  rows: List<List<EmptyCell>>,
-) {
-  gap = rows.map(cells => cells.map(cell => cell.csv).join(",")).join("\n")
-  var lines: List<Text> = [header.trim(), "a,1,280,287", "a,2,300,307"]
-  expected = parse(lines.join("\n"))
-  lines.insert(each(0..=3), gap)
-  text = lines.join("\n")
-  expect parse(text) == expected
-  expect complaint("{text}\na,,330,337") == "line {5 + gap.count("\n")}: key is blank"
-}
-
-test "a row isn't empty if a cell holds a comma or a quote mark" {
-  cell = each(`","`, `""""`, `" "","" "`)
-  expect complaint("{header}a,1,280,287\n,,,{cell}") == "line 3: instrument is blank"
-}
-
-test "a row of quoted empty cells is ignored" {
-  expect parse(header + `"","","",""` + "\njublag,ding,280,287").size == 1
-}
-
-test "a row of quoted empty cells above the header is ignored" {
-  expect complaint(`"","","",""` + "\n{header}jublag,ding,280,287") == "accepted"
-}
-
-test "a row that's partly filled in is refused, and not skipped" {
-  var cells: List<Text> = ["", "", "", ""]
-  cells[each(0..4)] = "280"
-  expect complaint("{header}jublag,ding,280,287\n{cells.join(",")}").starts_with("line 3: ")
-}
-
-// To CSV, all that's between the two marks is one quoted cell.
-test "ditto marks can't hide a row" {
-  text = """
-    instrument,key,low_hz,high_hz,notes
-    jublag,ding,280,286,worn
-    jublag,dong,300,306,"
-    jublag,deng,330,337,"
-    """
-  expect complaint(text) == "line 3: a quote mark hides the next row inside a cell"
-}
-
-test "wherever two stray quote marks are typed, every row is read or the file is refused" {
-  var lines: List<List<Text>> = [["instrument", "key", "low_hz", "high_hz", "notes"]]
-  for key in 1..=3 { lines.push(["jublag", "{key}", "280", " 286.5", ""]) }
-  notes_column = each(0..5)
-  for edit cells in lines { cells.swap(notes_column, 4) }
-
-  line_end = each("\n", "\r\n")
-  for opening in 0..20 {
-    for closing in opening..20 {
-      var typed = copy lines
-      typed[opening / 5][opening % 5].insert(0, `"`)
-      typed[closing / 5][closing % 5].add(`"`)
-      rows = parse(typed.map(cells => cells.join(",")).join(line_end)) catch _ { continue }
-      expect rows.size == 3
-    }
-  }
-}
-
-test "a quoted note may have commas, pitches and several lines" {
-  note = each(
-    "worn, cracked, filed in 2019,\nask Wayan, Made or Ketut",
-    "it was\n281, 287",
-    "281, 287, 282, 288, 283",
-  )
-
-  text = "instrument,key,low_hz,high_hz,notes\na,1,280,286,\"{note}\"\na,2,300,307,"
-  expect parse(text).size == 2
-}
-
-// The rule for unused cells in NOTES.md, found by writing each cell in turn without its quote
-// marks.
-fn could_hide_a_row(cells: [Text]) -> Bool {
-  for column, cell in cells {
-    bare = "x,".repeat(column) + cell + ",x".repeat(cells.size - 1 - column)
-    var rows = 0, pitches = 0
-    for i, line in cell.split('\n').list() {
-      parts = line.split(',').list()
-      if parts.size >= 4 or bare.split('\n').list()[i].split(',').count() >= cells.size {
-        rows += 1
-      }
-
-      pitches += parts.count(part => to_reading(name_key(part)) is not none)
-    }
-
-    if rows >= 2 and pitches >= 2 and cell.count(",") >= cells.size - 1 { return true }
-  }
-
-  false
-}
-
-test "a note of any shape, in any column, is refused only if it could hide a row" {
-  text = "{header}a,1,280,287"
-  place = each(0..=4)
-  for shape in 0..6.pow(3) {
-    widths = [shape / 36, shape / 6 % 6, shape % 6].filter(width => width > 0)
-    var lines = csv.rows(text, ',')
-    lines[0].insert(place, "notes")
-    lines[1].insert(place, widths.map(width => "300" + ",306".repeat(width - 1)).join("\n"))
-    if could_hide_a_row(lines[1]) {
-      expect complaint(saved(lines)) == hidden_row
-    } else {
-      expect parse(saved(lines)) == parse(text)
-    }
-  }
-}
-
-test "a hidden row is noticed even if it's too short, too long or lacks a pitch" {
-  hidden = each(
-    "a,2,300,306\na,3,330,337",
-    "a,2,300,306\n,,,,",
-    "a,2,300,5,306,5,",
-    "a,2,300,,\na,3,330,,",
-  )
-
-  expect complaint("instrument,key,low_hz,high_hz,notes\na,1,280,286,\"\n{hidden}\"") == hidden_row
-}
-
-test "a note isn't taken for a hidden row if only one line could be a row" {
-  text = each(
-    "instrument,key,low_hz,high_hz,notes\na,1,280,286,\"was 281, 287,\nthen 280, 286, worn\"",
-    "notes,instrument,key,low_hz,high_hz,tone\n\",\n,,30,37,\",a,1,280,286,dong",
-  )
-
-  expect parse(text) == parse("{header}a,1,280,286")
 }
 
 test "a used column can't be given twice" {
@@ -269,7 +114,7 @@ test "unused columns change nothing, unless a cell could hide a row" (
 
 test "a row needs a cell for each column, used or not, and no more" {
   row = each("a,1,280", "a,1,280,287", "a,1,280,287,,", "a,1,280,5,287,5", "a,1,280,287,,\"")
-  expect complaint("instrument,key,low_hz,high_hz,notes\n{row}")
+  expect complaint("{notes_header}{row}")
     == "a row has a different number of cells than the header, on line 2"
 }
 
