@@ -1,54 +1,68 @@
 // These tests run the real main on a simulated machine.
 import system { FakeDisk, FakeEnv, FakeLog, FakeStdout }
-import server/scenarios { CommandResult, run_command, write_file }
+import server/scenarios { CommandResult, run_command }
 import ./libm { Libm }
 
-const readings_file = "instrument,key,low_hz,high_hz\njublag,ding,280,287\njublag,dong,300,306.8\n"
+const two_pairs = "instrument,key,low_hz,high_hz\njublag,ding,280,287\njublag,dong,300,306.8\n"
 
-fn with_tool(scene: fn()) {
-  scenarios.run(main, autostart: false, files: [("in", readings_file)], scene)
+// Runs the command on a machine that has `file` as set.csv.
+fn run_on(file: Str, arguments: Str) -> CommandResult {
+  var result = CommandResult {}
+  scenarios.run(main, autostart: false, files: [("set.csv", file)], () => {
+    result = run_command(arguments)
+  })
+
+  result
 }
 
+const usual_arguments = "set.csv --beat 7 --max-move 20"
+
+fn expect_sheet(options: Str, file: Str, exit_code: u8, stdout: Str) {
+  expect run_on(file, "{usual_arguments} {options}") == CommandResult { exit_code, stdout }
+}
+
+fn expect_refusal(options: Str, file: Str, complaint: Str) {
+  expect run_on(file, "{usual_arguments} {options}")
+    == CommandResult { exit_code: 2, stderr: "gamelan-tune: {complaint}\n" }
+}
+
+// Exit codes and errors.
+
 test "it exits with 0 if every pair will be even" with scenarios {
-  with_tool(() => {
-    result = run_command("in --beat 7 --max-move 20 --leeway 5")
-    expect result.exit_code == 0 and result.stderr == ""
-    expect result.stdout.contains("dong  low      LOWER   300.00  299.80  -1.15")
-  })
+  result = run_on(two_pairs, "set.csv --beat 7 --max-move 20 --leeway 5")
+  expect result.exit_code == 0 and result.stderr == ""
+  expect result.stdout.contains("dong  low      LOWER   300.00  299.80  -1.15")
 }
 
 test "it exits with 1 if a pair can't be fixed" with scenarios {
-  with_tool(() => {
-    result = run_command("in --beat 7 --max-move 0.5 --leeway 5")
-    expect result.exit_code == 1 and result.stderr == ""
-    expect result.stdout.contains("CAN'T BE FIXED") and not result.stdout.contains("TO FILE")
-  })
+  result = run_on(two_pairs, "set.csv --beat 7 --max-move 0.5 --leeway 5")
+  expect result.exit_code == 1 and result.stderr == ""
+  expect result.stdout.contains("CAN'T BE FIXED") and not result.stdout.contains("TO FILE")
 }
 
-test "a pair within the tolerance isn't filed" with scenarios {
-  with_tool(() => {
-    result = run_command("in --beat 7 --tolerance 0.2 --max-move 20 --leeway 5")
-    expect result.exit_code == 0 and not result.stdout.contains("TO FILE")
-    expect result.stdout.contains("Beat wanted: 6.80 to 7.20 Hz")
-  })
+test "a file that's missing gets no sheet" with scenarios {
+  expect run_on(two_pairs, "x --beat 7 --max-move 20 --leeway 5")
+    == CommandResult { exit_code: 2, stderr: "gamelan-tune: \"x\": no such file or folder\n" }
 }
+
+test "there's no sheet if glibc's answers fail their check"
+    with Env = FakeEnv.new(),
+      Fs, Disk = FakeDisk.new(),
+      Log = FakeLog.new(),
+      Stdout, Console = FakeStdout.new() {
+  Fs.files["in"] = copy two_pairs.bytes
+  Env.arguments = ["in", "--beat", "7", "--max-move", "20", "--leeway", "5"]
+  Libm.exp2.answer_next([])
+  expect main() == 2 and Stdout.out == ""
+  expect Log.lines.any(line => line.contains("log2 and exp2 disagree"))
+}
+
+// The tuner's limits.
 
 test "each option sets its own limit, to the hundredth" with scenarios {
-  with_tool(() => {
-    result = run_command("--leeway 3.21 --tolerance 0.04 in --max-move 12.34 --beat 6.55")
-    expect result.stdout.lines()[1] == "Beat wanted: 6.51 to 6.59 Hz"
-    expect result.stdout.lines()[2]
-      == "A key may move 12.34 cents, and an interval may change 3.21."
-  })
-}
-
-test "a hundredth of a cent decides whether a key may move far enough" with scenarios {
-  with_tool(() => {
-    // The gentlest fix for dong lowers one key by 0.10 Hz and raises the other by as much, which is
-    // 0.577 cents and 0.564.
-    expect run_command("in --beat 7 --max-move 0.58 --leeway 5").exit_code == 0
-    expect run_command("in --beat 7 --max-move 0.57 --leeway 5").exit_code == 1
-  })
+  result = run_on(two_pairs, "--leeway 3.21 --tolerance 0.04 set.csv --max-move 12.34 --beat 6.55")
+  expect result.stdout.lines()[1] == "Beat wanted: 6.51 to 6.59 Hz"
+  expect result.stdout.lines()[2] == "A key may move 12.34 cents, and an interval may change 3.21."
 }
 
 test "a limit that's missing or out of range is refused by name" with scenarios {
@@ -68,46 +82,88 @@ test "a limit that's missing or out of range is refused by name" with scenarios 
     ("--beat 7 --max-move 20 --leeway 5 --unison 20000.01", "--unison"),
     ("--beat 7 --max-move 20 --leeway 5 --unison 0.005", "--unison"),
   ]
-  with_tool(
-    () => for (options, name) in cases {
-      result = run_command("in {options}")
-      expect result.exit_code == 2 and result.stdout == ""
-      expect result.stderr.lines()[0].contains(name)
-    }
-  )
+  for (options, name) in cases {
+    result = run_on(two_pairs, "set.csv {options}")
+    expect result.exit_code == 2 and result.stdout == ""
+    expect result.stderr.lines()[0].contains(name)
+  }
 }
 
-test "a file that's missing or wrong gets no sheet" with scenarios {
-  with_tool(() => {
-    expect run_command("x --beat 7 --max-move 20 --leeway 5")
-      == CommandResult { exit_code: 2, stderr: "gamelan-tune: \"x\": no such file or folder\n" }
-
-    write_file("x", "{readings_file}jublag,ding,281,288\n")
-    stderr = "gamelan-tune: line 4: jublag ding is already on line 2\n"
-    expect run_command("x --beat 7 --max-move 20 --leeway 5")
-      == CommandResult { exit_code: 2, stderr }
-  })
+test "a hundredth of a cent decides whether a key may move far enough" with scenarios {
+  // The gentlest fix for dong lowers one key by 0.10 Hz and raises the other by as much, which is
+  // 0.577 cents and 0.564.
+  expect run_on(two_pairs, "set.csv --beat 7 --max-move 0.58 --leeway 5").exit_code == 0
+  expect run_on(two_pairs, "set.csv --beat 7 --max-move 0.57 --leeway 5").exit_code == 1
 }
 
-test "there's no sheet if glibc's answers fail their check"
-    with Env = FakeEnv.new(),
-      Fs, Disk = FakeDisk.new(),
-      Log = FakeLog.new(),
-      Stdout, Console = FakeStdout.new() {
-  Fs.files["in"] = copy readings_file.bytes
-  Env.arguments = ["in", "--beat", "7", "--max-move", "20", "--leeway", "5"]
-  Libm.exp2.answer_next([])
-  expect main() == 2 and Stdout.out == ""
-  expect Log.lines.any(line => line.contains("log2 and exp2 disagree"))
+test "a pair within the tolerance isn't filed" with scenarios {
+  result = run_on(two_pairs, "set.csv --beat 7 --tolerance 0.2 --max-move 20 --leeway 5")
+  expect result.exit_code == 0 and not result.stdout.contains("TO FILE")
+  expect result.stdout.contains("Beat wanted: 6.80 to 7.20 Hz")
 }
 
-fn expect_sheet(options: Str, file: Str, exit_code: u8, stdout: Str) {
-  with_tool(() => {
-    write_file("set.csv", file)
-    expect run_command("set.csv --beat 7 --max-move 20 {options}")
-      == CommandResult { exit_code, stdout }
-  })
+test "with no leeway, keys move by exactly the same ratio" with scenarios {
+  file = """
+    instrument,key,low_hz,high_hz
+    pemade,1 dong,300,306
+    pemade,4 dang,450,455.5
+    """
+  expected = """
+    BENCH SHEET
+    Beat wanted: 7.00 Hz
+    A key may move 20.00 cents, and an interval may change 0.00.
+
+    TO FILE (raise at the ends, lower under the middle)
+    Instrument  Key     Partner  Do     From Hz   To Hz  Cents  Grams       Beat Hz
+    pemade      1 dong  low      LOWER   300.00  299.00  -5.78  1.111  6.00 -> 7.00
+    pemade      4 dang  low      LOWER   450.00  448.50  -5.78  0.741  5.50 -> 7.00
+
+    Pairs that will beat evenly: 2 of 2
+    Bronze to file off: about 1.852 g
+    Largest change to an interval: 0.00 cents
+
+    """
+  expect_sheet("--leeway 0", file, 0, expected)
 }
+
+test "a crossed pair is to be measured again, whether or not it can be fixed" with scenarios {
+  file = """
+    instrument,key,low_hz,high_hz
+    jublag,1 ding,278,285
+    jublag,2 dong,305,298
+    kantilan,9 dang,1766,1764.5
+    """
+  expected = """
+    BENCH SHEET
+    Beat wanted: 7.00 Hz
+    A key may move 20.00 cents, and an interval may change 10.00.
+
+    MEASURE AGAIN BEFORE YOU FILE
+    Instrument  Key      Low Hz  High Hz  Beat Hz
+    jublag      2 dong   305.00   298.00    -7.00  low is above high: were they swapped?
+    kantilan    9 dang  1766.00  1764.50    -1.50  low is above high: were they swapped?
+
+    TO FILE (raise at the ends, lower under the middle)
+    Instrument  Key     Partner  Do     From Hz    To Hz  Cents  Grams        Beat Hz
+    kantilan    9 dang  low      LOWER  1766.00  1757.50  -8.35  0.273  -1.50 -> 7.00
+
+    CAN'T BE FIXED WITHIN YOUR LIMITS: LEAVE ALONE
+    Instrument  Key     Low Hz  High Hz  Beat Hz
+    jublag      2 dong  305.00   298.00    -7.00  its keys may not move far enough
+
+    ALREADY EVEN: LEAVE ALONE
+    Instrument  Key     Low Hz  High Hz  Beat Hz
+    jublag      1 ding  278.00   285.00     7.00
+
+    Pairs that will beat evenly: 2 of 3
+    Bronze to file off: about 0.273 g
+    Largest change to an interval: 8.35 cents
+
+    """
+  expect_sheet("--leeway 10", file, 1, expected)
+}
+
+// Matching tones.
 
 test "a tone's pairs are matched however it's spelled, and blank tones stand alone" with scenarios {
   file = """
@@ -336,22 +392,22 @@ test "without --unison, the tone column is ignored" with scenarios {
   expect_sheet("--leeway 10", file, 0, expected)
 }
 
-test "--unison refuses a file with no tone column, or a tone twice on one instrument"
-    with scenarios {
-  repeated = """
+test "--unison refuses a file with no tone column" with scenarios {
+  expect_refusal("--leeway 10 --unison 0.5", two_pairs, "line 1: there's no column named tone")
+}
+
+test "--unison refuses a tone that's twice on one instrument" with scenarios {
+  file = """
     instrument,key,low_hz,high_hz,tone
     pemade,1 dong,298.6,305.6,dong
     jublag,2 dong,297.4,305,dong
     Pemade,6 dong,596.7,603.7,DONG
     """
-  with_tool(() => {
-    write_file("repeated", repeated)
-    for (file, complaint) in [("in", "tone"), ("repeated", "line 4")] {
-      result = run_command("{file} --beat 7 --max-move 20 --leeway 10 --unison 0.5")
-      expect result.exit_code == 2 and result.stdout == "" and result.stderr.contains(complaint)
-    }
-  })
+  complaint = "line 4: Pemade already has the tone DONG, on line 2"
+  expect_refusal("--leeway 10 --unison 0.5", file, complaint)
 }
+
+// Skipping an instrument.
 
 test "a skipped instrument isn't filed or counted" with scenarios {
   file = """
@@ -381,6 +437,35 @@ test "a skipped instrument isn't filed or counted" with scenarios {
 
     """
   expect_sheet("--leeway 10 --skip jegogan", file, 0, expected)
+}
+
+test "a skipped instrument still holds the scale" with scenarios {
+  file = """
+    instrument,key,low_hz,high_hz
+    ugal,5 ding,280,287
+    jegogan,1 ding,140,145
+    jublag,2 dong,297.4,305
+    """
+  expected = """
+    BENCH SHEET
+    Beat wanted: 7.00 Hz
+    A key may move 20.00 cents, and an interval may change 10.00.
+    Skipped, so leave alone: ugal
+
+    TO FILE (raise at the ends, lower under the middle)
+    Instrument  Key     Partner  Do     From Hz   To Hz  Cents  Grams       Beat Hz
+    jublag      2 dong  high     LOWER   305.00  304.40  -3.40  0.645  7.60 -> 7.00
+
+    CAN'T BE FIXED WITHIN YOUR LIMITS: LEAVE ALONE
+    Instrument  Key     Low Hz  High Hz  Beat Hz
+    jegogan     1 ding  140.00   145.00     5.00  fixing it as well would bend the scale too far
+
+    Pairs that will beat evenly: 1 of 2
+    Bronze to file off: about 0.645 g
+    Largest change to an interval: 3.40 cents
+
+    """
+  expect_sheet("--leeway 10 --skip ugal", file, 1, expected)
 }
 
 test "a skipped instrument is found however it's spelled, and isn't measured again" with scenarios {
@@ -508,27 +593,28 @@ test "--skip refuses an unknown name, skipping everything, and a bad row that's 
     ),
     ("Jublag,2 dong,298.6,305.6", "--skip jublag", "line 3: Jublag 2 dong is already on line 2"),
   ]
-  with_tool(
-    () => for (row, options, complaint) in cases {
-      write_file("set.csv", "instrument,key,low_hz,high_hz\njublag,2 dong,297.4,305\n{row}\n")
-      expect run_command("set.csv --beat 7 --max-move 20 --leeway 10 {options}")
-        == CommandResult { exit_code: 2, stderr: "gamelan-tune: {complaint}\n" }
-    }
-  )
+  for (row, options, complaint) in cases {
+    file = "instrument,key,low_hz,high_hz\njublag,2 dong,297.4,305\n{row}\n"
+    expect_refusal("--leeway 10 {options}", file, complaint)
+  }
 }
 
 test "a skipped instrument still can't have a tone twice" with scenarios {
-  with_tool(() => {
-    write_file(
-      "x",
-      "instrument,key,low_hz,high_hz,tone\na,1,280,287,t\na,2,300,307,t\nb,1,280,287,t",
-    )
-    expect run_command("x --beat 7 --max-move 20 --leeway 10 --unison 0.5 --skip a")
-      == CommandResult {
-        exit_code: 2,
-        stderr: "gamelan-tune: line 3: a already has the tone t, on line 2\n",
-      }
-  })
+  file = "instrument,key,low_hz,high_hz,tone\na,1,280,287,t\na,2,300,307,t\nb,1,280,287,t"
+  complaint = "line 3: a already has the tone t, on line 2"
+  expect_refusal("--leeway 10 --unison 0.5 --skip a", file, complaint)
+}
+
+// Names and ditto marks.
+
+test "a key can't be listed twice" with scenarios {
+  file = "{two_pairs}jublag,ding,281,288\n"
+  expect_refusal("--leeway 5", file, "line 4: jublag ding is already on line 2")
+}
+
+test "a key can't be listed again with a tab for its space" with scenarios {
+  file = "instrument,key,low_hz,high_hz\nugal,1 dong,280,286\nugal,1\tdong,280,286\n"
+  expect_refusal("--leeway 10", file, "line 3: ugal 1\tdong is already on line 2")
 }
 
 test "a tab, a line break or a direction mark doesn't let a row escape --skip" with scenarios {
@@ -602,28 +688,21 @@ test "a tone with a tab is matched, and one of just a direction mark is blank" w
   expect_sheet("--leeway 10 --unison 0.5", file, 0, expected)
 }
 
-fn expect_refusal(options: Str, file: Str, complaint: Str) {
-  with_tool(() => {
-    write_file("set.csv", file)
-    expect run_command("set.csv --beat 7 --max-move 20 --leeway 10 {options}")
-      == CommandResult { exit_code: 2, stderr: "gamelan-tune: {complaint}\n" }
-  })
-}
-
-test "a key can't be listed again with a tab for its space" with scenarios {
-  file = "instrument,key,low_hz,high_hz\nugal,1 dong,280,286\nugal,1\tdong,280,286\n"
-  expect_refusal("", file, "line 3: ugal 1\tdong is already on line 2")
-}
-
 test "a ditto mark for an instrument is refused, and doesn't escape --skip" with scenarios {
   file = "instrument,key,low_hz,high_hz\nugal,1,280,286\n\"\"\"\",2,300,306\njublag,1,330,337\n"
-  expect_refusal("--skip ugal", file, "line 3: instrument is a ditto mark, so write it out")
+  expect_refusal(
+    "--leeway 10 --skip ugal",
+    file,
+    "line 3: instrument is a ditto mark, so write it out",
+  )
 }
 
 test "a ditto mark for a tone is refused, and isn't said to match" with scenarios {
   file = "instrument,key,low_hz,high_hz,tone\nugal,1,280,287,dong\njublag,1,281,288, ” \n"
-  expect_refusal("--unison 0.5", file, "line 3: tone is a ditto mark, so write it out")
+  expect_refusal("--leeway 10 --unison 0.5", file, "line 3: tone is a ditto mark, so write it out")
 }
+
+// Columns.
 
 test "a missing column is blamed on the header's line" with scenarios {
   file = """
@@ -632,7 +711,17 @@ test "a missing column is blamed on the header's line" with scenarios {
 
     "ugal","1","280"
     """
-  expect_refusal("--unison 0.5", file, "line 2: there's no column named high_hz")
+  expect_refusal("--leeway 10 --unison 0.5", file, "line 2: there's no column named high_hz")
+}
+
+test "a used column that's there twice is refused by name" with scenarios {
+  file = "instrument,key,low_hz,high_hz,LOW_HZ\nugal,1,280,286,281\n"
+  expect_refusal("--leeway 10", file, "line 1: two columns are named low_hz")
+}
+
+test "a column that's there twice is named before one that's missing" with scenarios {
+  file = "key,low_hz,high_hz,High_Hz\n1,280,286,287\n"
+  expect_refusal("--leeway 10", file, "line 1: two columns are named high_hz")
 }
 
 test "unused columns may share a title, and hold ditto marks" with scenarios {
@@ -663,100 +752,16 @@ test "unused columns may share a title, and hold ditto marks" with scenarios {
   expect_sheet("--leeway 10", file, 0, expected)
 }
 
-test "a used column that's there twice is refused by name" with scenarios {
-  file = "instrument,key,low_hz,high_hz,LOW_HZ\nugal,1,280,286,281\n"
-  expect_refusal("", file, "line 1: two columns are named low_hz")
+test "a row that lacks an unused cell is refused" with scenarios {
+  file = "instrument,key,low_hz,high_hz,notes\nugal,1,280,286,\nugal,2,300,306\n"
+  expect_refusal(
+    "--leeway 10",
+    file,
+    "a row has a different number of cells than the header, on line 3",
+  )
 }
 
-test "a crossed pair is to be measured again, whether or not it can be fixed" with scenarios {
-  file = """
-    instrument,key,low_hz,high_hz
-    jublag,1 ding,278,285
-    jublag,2 dong,305,298
-    kantilan,9 dang,1766,1764.5
-    """
-  expected = """
-    BENCH SHEET
-    Beat wanted: 7.00 Hz
-    A key may move 20.00 cents, and an interval may change 10.00.
-
-    MEASURE AGAIN BEFORE YOU FILE
-    Instrument  Key      Low Hz  High Hz  Beat Hz
-    jublag      2 dong   305.00   298.00    -7.00  low is above high: were they swapped?
-    kantilan    9 dang  1766.00  1764.50    -1.50  low is above high: were they swapped?
-
-    TO FILE (raise at the ends, lower under the middle)
-    Instrument  Key     Partner  Do     From Hz    To Hz  Cents  Grams        Beat Hz
-    kantilan    9 dang  low      LOWER  1766.00  1757.50  -8.35  0.273  -1.50 -> 7.00
-
-    CAN'T BE FIXED WITHIN YOUR LIMITS: LEAVE ALONE
-    Instrument  Key     Low Hz  High Hz  Beat Hz
-    jublag      2 dong  305.00   298.00    -7.00  its keys may not move far enough
-
-    ALREADY EVEN: LEAVE ALONE
-    Instrument  Key     Low Hz  High Hz  Beat Hz
-    jublag      1 ding  278.00   285.00     7.00
-
-    Pairs that will beat evenly: 2 of 3
-    Bronze to file off: about 0.273 g
-    Largest change to an interval: 8.35 cents
-
-    """
-  expect_sheet("--leeway 10", file, 1, expected)
-}
-
-test "a skipped instrument still holds the scale" with scenarios {
-  file = """
-    instrument,key,low_hz,high_hz
-    ugal,5 ding,280,287
-    jegogan,1 ding,140,145
-    jublag,2 dong,297.4,305
-    """
-  expected = """
-    BENCH SHEET
-    Beat wanted: 7.00 Hz
-    A key may move 20.00 cents, and an interval may change 10.00.
-    Skipped, so leave alone: ugal
-
-    TO FILE (raise at the ends, lower under the middle)
-    Instrument  Key     Partner  Do     From Hz   To Hz  Cents  Grams       Beat Hz
-    jublag      2 dong  high     LOWER   305.00  304.40  -3.40  0.645  7.60 -> 7.00
-
-    CAN'T BE FIXED WITHIN YOUR LIMITS: LEAVE ALONE
-    Instrument  Key     Low Hz  High Hz  Beat Hz
-    jegogan     1 ding  140.00   145.00     5.00  fixing it as well would bend the scale too far
-
-    Pairs that will beat evenly: 1 of 2
-    Bronze to file off: about 0.645 g
-    Largest change to an interval: 3.40 cents
-
-    """
-  expect_sheet("--leeway 10 --skip ugal", file, 1, expected)
-}
-
-test "with no leeway, keys move by exactly the same ratio" with scenarios {
-  file = """
-    instrument,key,low_hz,high_hz
-    pemade,1 dong,300,306
-    pemade,4 dang,450,455.5
-    """
-  expected = """
-    BENCH SHEET
-    Beat wanted: 7.00 Hz
-    A key may move 20.00 cents, and an interval may change 0.00.
-
-    TO FILE (raise at the ends, lower under the middle)
-    Instrument  Key     Partner  Do     From Hz   To Hz  Cents  Grams       Beat Hz
-    pemade      1 dong  low      LOWER   300.00  299.00  -5.78  1.111  6.00 -> 7.00
-    pemade      4 dang  low      LOWER   450.00  448.50  -5.78  0.741  5.50 -> 7.00
-
-    Pairs that will beat evenly: 2 of 2
-    Bronze to file off: about 1.852 g
-    Largest change to an interval: 0.00 cents
-
-    """
-  expect_sheet("--leeway 0", file, 0, expected)
-}
+// Empty rows and hidden rows.
 
 test "a spreadsheet's export is read, with a wrapped note and an empty row" with scenarios {
   file = """
@@ -788,6 +793,11 @@ test "a spreadsheet's export is read, with a wrapped note and an empty row" with
   expect_sheet("--leeway 10", file, 0, expected)
 }
 
+test "a row that has only a note is refused" with scenarios {
+  file = "instrument,key,low_hz,high_hz,notes\nugal,1,280,286,\n,,,,measure the rest\n"
+  expect_refusal("--leeway 10", file, "line 3: instrument is blank")
+}
+
 test "a row that stray quote marks have hidden is refused" with scenarios {
   file = """
     instrument,key,low_hz,high_hz,notes
@@ -796,20 +806,5 @@ test "a row that stray quote marks have hidden is refused" with scenarios {
     ugal,3,330,337,"
 
     """
-  expect_refusal("", file, "line 3: a quote mark hides the next row inside a cell")
-}
-
-test "a row that has only a note is refused" with scenarios {
-  file = "instrument,key,low_hz,high_hz,notes\nugal,1,280,286,\n,,,,measure the rest\n"
-  expect_refusal("", file, "line 3: instrument is blank")
-}
-
-test "a row that lacks an unused cell is refused" with scenarios {
-  file = "instrument,key,low_hz,high_hz,notes\nugal,1,280,286,\nugal,2,300,306\n"
-  expect_refusal("", file, "a row has a different number of cells than the header, on line 3")
-}
-
-test "a column that's there twice is named before one that's missing" with scenarios {
-  file = "key,low_hz,high_hz,High_Hz\n1,280,286,287\n"
-  expect_refusal("", file, "line 1: two columns are named high_hz")
+  expect_refusal("--leeway 10", file, "line 3: a quote mark hides the next row inside a cell")
 }
