@@ -1,7 +1,6 @@
 // Says what a plan does to each pair, and why.
-import ./beating { Target, as_measured, cheapest }
+import ./beating { Target, as_measured }
 import ./job { Job }
-import ./pairs { Pair }
 import ./rules
 import ./search
 
@@ -16,16 +15,6 @@ pub type Verdict =
   | unmatchable      // It could be made even, but not along with its tone's in-tune pairs.
   | held_by_scale    // Its keys could move far enough, but the leeway doesn't let them.
   | skipped          // Its instrument isn't on the bench.
-
-fn is_within_reach(job: Job, pair: Pair) -> Bool {
-  require job.ruler.has(pair.low) and job.ruler.has(pair.high)
-  claim result == rules.is_fixable(job, pair)
-
-  max_move = job.limits.max_move
-  lows = job.ruler.reached(pair.low, -max_move, max_move)
-  highs = job.ruler.reached(pair.high, -max_move, max_move)
-  cheapest(pair, lows, highs, job.limits.beats) is not none
-}
 
 fn can_join_its_tone(job: Job, targets: [Target], index: Int) -> Bool {
   require 0 <= index < job.pairs.size == targets.size
@@ -86,7 +75,7 @@ pub fn verdict(job: Job, targets: [Target], index: Int) -> Verdict {
   (pair, target) = (job.pairs[index], targets[index])
   if pair.is_skipped { return :skipped }
   if not target.is_in_tune {
-    if not is_within_reach(job, pair) { return :out_of_reach }
+    if not search.can_fix(job, pair) { return :out_of_reach }
     return if can_join_its_tone(job, targets, index) { :held_by_scale } else { :unmatchable }
   }
 

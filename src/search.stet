@@ -73,6 +73,26 @@ fn scored(job: Job, take targets: List<Target>) -> Plan {
   Plan { targets, score: Score { left_out, filing } }
 }
 
+// The pitches that a pair's keys may take within the bands. A skipped pair gets none, so that it's
+// never put in tune.
+fn member_within(job: Job, pair: Pair, bands: Bands) -> Member {
+  require job.ruler.has(pair.low) and job.ruler.has(pair.high)
+  claim is_member(job, bands, pair, result)
+
+  if pair.is_skipped { return matching.left_out(pair) }
+  lows = job.ruler.reached(pair.low, bands.low.least, bands.low.most)
+  highs = job.ruler.reached(pair.high, bands.high.least, bands.high.most)
+  Member { pair, lows, highs }
+}
+
+// The cheapest way to make a pair even within the bands, if there is one.
+fn tune_alone(job: Job, pair: Pair, bands: Bands) -> Target? {
+  require job.ruler.has(pair.low) and job.ruler.has(pair.high)
+
+  member = member_within(job, pair, bands)
+  cheapest(pair, member.lows, member.highs, job.limits.beats)
+}
+
 // Returns none if the pair can't be put in tune within the bands, nor left as it is.
 fn draft_pair(job: Job, pair: Pair, bands: Bands) -> Target? {
   require job.ruler.has(pair.low) and job.ruler.has(pair.high)
@@ -83,12 +103,7 @@ fn draft_pair(job: Job, pair: Pair, bands: Bands) -> Target? {
     }
   }
 
-  lows = job.ruler.reached(pair.low, bands.low.least, bands.low.most)
-  highs = job.ruler.reached(pair.high, bands.high.least, bands.high.most)
-  if not pair.is_skipped and cheapest(pair, lows, highs, job.limits.beats) is some(target) {
-    return target
-  }
-
+  if tune_alone(job, pair, bands) is some(target) { return target }
   if bands.can_leave_alone() { as_measured(pair) } else { none }
 }
 
@@ -117,17 +132,6 @@ fn draft_pairs(job: Job, bands: Bands) -> List<Target>? {
   }
 
   targets
-}
-
-// A skipped pair gets no pitches, so that it's never put in tune.
-fn member_within(job: Job, pair: Pair, bands: Bands) -> Member {
-  require job.ruler.has(pair.low) and job.ruler.has(pair.high)
-  claim is_member(job, bands, pair, result)
-
-  if pair.is_skipped { return matching.left_out(pair) }
-  lows = job.ruler.reached(pair.low, bands.low.least, bands.low.most)
-  highs = job.ruler.reached(pair.high, bands.high.least, bands.high.most)
-  Member { pair, lows, highs }
 }
 
 // The pairs at these indexes, as one tone whose keys stay within the bands.
@@ -211,6 +215,9 @@ fn draft(job: Job, bands: Bands, wider: Plan?) -> Plan? {
     if result is some(plan) { tones_make_a_draft(job, bands, plan) }
   }
 
+  // Tuning a pair alone is quick, and tuning a tone is slow. So every pair is first tuned alone,
+  // which settles those that share no tone. For the rest it's only a test: if any pair has no
+  // target in these bands, there's no draft, and no time has been spent on a tone.
   var targets = try draft_pairs(job, bands)
   prove every group in job.groups {
     if group.size < 2 { is_tone_draft(job, bands, group, targets_at(targets, group)) }
@@ -218,6 +225,7 @@ fn draft(job: Job, bands: Bands, wider: Plan?) -> Plan? {
     alone_is_its_own_tone(job, bands, group, targets)
   }
 
+  // Pairs that share a tone have to match, so they're tuned again, together.
   for tone, group in job.groups {
     invariant every number, other in job.groups {
       if number < tone or other.size < 2 {
@@ -434,6 +442,14 @@ pub fn best_targets(job: Job) -> List<Target> {
   explore(job, still, draft(job, still, none), edit best)
   explore(job, widest, draft(job, widest, none), edit best)
   best.targets
+}
+
+// Whether safe moves could make this pair even, whatever its tone and the leeway.
+pub fn can_fix(job: Job, pair: Pair) -> Bool {
+  require job.ruler.has(pair.low) and job.ruler.has(pair.high)
+  claim result == (not pair.is_skipped and rules.is_fixable(job, pair))
+
+  tune_alone(job, pair, bands_within(job.limits.max_move)) is not none
 }
 
 // Whether safe moves could put these pairs of one tone in tune together, whatever the leeway.
