@@ -1,5 +1,5 @@
 // Says what a plan does to each pair, and why.
-import ./beating { Target, as_measured }
+import ./beating { Target }
 import ./job { Job }
 import ./rules
 import ./search
@@ -23,13 +23,14 @@ fn can_join_its_tone(job: Job, targets: [Target], index: Int) -> Bool {
   search.can_match(job, job.group_of(index).filter(i => i == index or targets[i].is_in_tune))
 }
 
-// Whether leaving just this pair alone would break the leeway.
+// Whether leaving just this pair unfiled would break the leeway.
 fn is_needed_by_scale(job: Job, targets: [Target], index: Int) -> Bool {
   require 0 <= index < job.pairs.size == targets.size
   claim result == not rules.keeps_scale(job, rules.sparing(job, targets, index))
 
+  pair = job.pairs[index]
   var spared = copy targets
-  spared[index] = Target { low: job.pairs[index].low, high: job.pairs[index].high }
+  spared[index] = Target { ..targets[index], low: pair.low, high: pair.high }
   (low_change, high_change) = search.interval_changes(job, spared)
   max(low_change, high_change) > job.limits.widest_change()
 }
@@ -38,7 +39,7 @@ fn is_needed_by_scale(job: Job, targets: [Target], index: Int) -> Bool {
 pub spec fn is_true(verdict: Verdict, job: Job, targets: [Target], index: Int) -> Bool {
   if not 0 <= index < job.pairs.size == targets.size { return false }
   pair = job.pairs[index]
-  was_even = job.limits.beats.is_even(as_measured(pair))
+  was_even = job.limits.beats.was_even(pair)
   is_in_tune = targets[index].is_in_tune
   is_untouched = rules.is_untouched(pair, targets[index])
   if pair.is_skipped {
@@ -80,7 +81,7 @@ pub fn verdict(job: Job, targets: [Target], index: Int) -> Verdict {
   }
 
   if target.low == pair.low and target.high == pair.high { return :already_even }
-  if not job.limits.beats.has(as_measured(pair).beat()) { return :fixed }
+  if not job.limits.beats.has(pair.beat()) { return :fixed }
 
   // A pair that stands alone has no other reason to move, which saves a pass over all the pairs.
   if job.group_of(index).size == 1 { return :moved_for_scale }

@@ -17,13 +17,17 @@ pub fn Target.beat(self) -> Centihertz { @high - @low }
 
 pub fn Beats.has(self, beat: Centihertz) -> Bool { @slowest <= beat <= @fastest }
 
-// The target of a pair that a plan leaves out.
-pub fn as_measured(pair: Pair) -> Target {
+// The target of a pair that a plan leaves out: it isn't filed, and isn't in tune even if it's even.
+pub fn left_out_target(pair: Pair) -> Target {
   Target { low: pair.low, high: pair.high, is_in_tune: false }
 }
 
 pub spec fn Beats.is_even(self, target: Target) -> Bool {
   @slowest <= target.high - target.low <= @fastest
+}
+
+pub spec fn Beats.was_even(self, pair: Pair) -> Bool {
+  @slowest <= pair.high - pair.low <= @fastest
 }
 
 pub spec fn bronze_for(pair: Pair, target: Target) -> Int {

@@ -4,7 +4,7 @@
 // together by the leeway. If they miss by a hair, the search wouldn't find that out until its bands
 // were within a hair of the leeway, and it would have to do so for every place that they can be. So
 // a tone is tuned one cluster at a time, of pairs that were measured near enough to each other.
-import ./beating { Target, as_measured }
+import ./beating { Target, left_out_target }
 import ./job { Job }
 import ./matching { Member, Tone }
 import ./ruler { Reading, Span }
@@ -99,7 +99,7 @@ fn clusters_of(job: Job, tone: Tone) -> (List<Span>, List<Span>) {
   (low_clusters, high_clusters)
 }
 
-fn was_measured_in(member: Member, lows: Span, highs: Span) -> Bool {
+fn wleft_out_target_in(member: Member, lows: Span, highs: Span) -> Bool {
   lows.has(member.pair.low) and highs.has(member.pair.high)
 }
 
@@ -111,7 +111,11 @@ fn limited_to(tone: Tone, lows: Span, highs: Span) -> Tone {
   }
 
   members = tone.members.map(member => {
-    if was_measured_in(member, lows, highs) { member } else { matching.left_out(member.pair) }
+    if wleft_out_target_in(member, lows, highs) {
+      member
+    } else {
+      Member.without_pitches(member.pair)
+    }
   })
 
   Tone { members, beats: tone.beats, unison: tone.unison }
@@ -123,7 +127,7 @@ fn try_cluster(tone: Tone, lows: Span, highs: Span, edit best: List<Target>) {
   claim tone.allows(best) and matching.is_as_good(tone.pairs(), best, old best)
   claim beats_cluster(tone, lows, highs, best)
 
-  outside = tone.members.count(member => not was_measured_in(member, lows, highs))
+  outside = tone.members.count(member => not wleft_out_target_in(member, lows, highs))
   prove every rival: List<Target> {
     if is_in_cluster(tone, lows, highs, rival) { outside <= rules.left_out_count(rival) }
   }
@@ -144,7 +148,7 @@ pub fn best_targets(job: Job, tone: Tone) -> List<Target> {
   }
 
   (low_clusters, high_clusters) = clusters_of(job, tone)
-  var best = tone.members.map(member => as_measured(member.pair))
+  var best = tone.members.map(member => left_out_target(member.pair))
   spec untouched = best
   prove every rival: List<Target> {
     if tone.allows(rival) {

@@ -4,7 +4,7 @@
 // keys in another. Once that window is chosen, each pair can be tuned by itself. A few windows are
 // enough to find the largest sets of pairs that can match. Each set's window is then moved for as
 // long as that saves bronze. The filing is convex, so where it stops, no other window is cheaper.
-import ./beating { Beats, Target, as_measured, bronze_for, cheapest, filing_for, is_candidate }
+import ./beating { Beats, Target, bronze_for, cheapest, filing_for, is_candidate, left_out_target }
 import ./filing
 import ./pairs { Pair }
 import ./ruler { Centihertz, Span }
@@ -19,7 +19,7 @@ pub type Unison = Centihertz where 0 <= it <= 2_000_000
 pub data Member { pair: Pair, lows: Span, highs: Span }
 
 // A member whose keys may take no pitches, so that it's never put in tune.
-pub fn left_out(pair: Pair) -> Member {
+pub fn Member.without_pitches(pair: Pair) -> Member {
   nowhere = Span { start: 0, end: 0 }
   Member { pair, lows: nowhere, highs: nowhere }
 }
@@ -69,7 +69,7 @@ fn Tone.tune_chosen(self, chosen: [Bool], window: Window) -> List<Target>? {
       }
     }
 
-    targets.push(if chosen[i] { try @tune(member, window) } else { as_measured(member.pair) })
+    targets.push(if chosen[i] { try @tune(member, window) } else { left_out_target(member.pair) })
   }
 
   prove every rival: List<Target> {
@@ -266,7 +266,7 @@ pub fn Tone.best_targets(self) -> List<Target> {
     if @allows(rival) { is_as_good(@pairs(), result, rival) }
   }
 
-  var best = @members.map(member => as_measured(member.pair))
+  var best = @members.map(member => left_out_target(member.pair))
   spec untouched = best
   prove every rival: List<Target> {
     if @allows(rival) {

@@ -38,10 +38,10 @@ test "two pairs don't match just because a third is near both" {
 }
 
 fn rank(tone: Tone, targets: [Target]) -> (Int, Int, List<Bool>) {
-  left_out = targets.map(target => not target.is_in_tune)
+  are_left_out = targets.map(target => not target.is_in_tune)
   var bronze = 0
   for i, member in tone.members { bronze += filing_for(member.pair, targets[i]) }
-  (left_out.count(is_out => is_out), bronze, left_out)
+  (are_left_out.count(is_out => is_out), bronze, are_left_out)
 }
 
 // The search's bands can give a key no pitches, or none near its own.
@@ -63,12 +63,14 @@ test "it does as well as trying every window" (seed: u64) {
     unison: rng.below(6),
   }
 
-  var best = rank(tone, members.map(member => as_measured(member.pair)))
+  var best = rank(tone, members.map(member => left_out_target(member.pair)))
   for low in 3000..3050 {
     for high in 3000..3050 {
       window = Window { low, high }
-      tried =
-        rank(tone, members.map(member => tone.tune(member, window) else as_measured(member.pair)))
+      tried = rank(
+        tone,
+        members.map(member => tone.tune(member, window) else left_out_target(member.pair)),
+      )
       if tried < best { best = tried }
     }
   }

@@ -1,5 +1,5 @@
 // The rules of NOTES.md, as claims state them. Each takes a job and a target for each of its pairs.
-import ./beating { Target, as_measured, bronze_for }
+import ./beating { Target, bronze_for }
 import ./job { Job }
 import ./pairs { Pair }
 
@@ -193,7 +193,7 @@ pub spec fn sparing(job: Job, targets: [Target], index: Int) -> [Target] {
 // leave this pair alone would break the leeway.
 pub spec fn is_moved_for_scale(job: Job, targets: [Target], index: Int) -> Bool {
   0 <= index < job.pairs.size == targets.size
-    and job.limits.beats.is_even(as_measured(job.pairs[index]))
+    and job.limits.beats.was_even(job.pairs[index])
     and not keeps_scale(job, sparing(job, targets, index))
 }
 
@@ -201,7 +201,7 @@ pub spec fn is_moved_for_scale(job: Job, targets: [Target], index: Int) -> Bool 
 // from an in-tune pair of its tone.
 pub spec fn is_moved_for_tone(job: Job, targets: [Target], index: Int) -> Bool {
   0 <= index < job.pairs.size == targets.size
-    and job.limits.beats.is_even(as_measured(job.pairs[index]))
+    and job.limits.beats.was_even(job.pairs[index])
     and keeps_scale(job, sparing(job, targets, index))
     and not matches_tones(job, sparing(job, targets, index))
 }

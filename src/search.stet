@@ -8,7 +8,7 @@
 // each tone within them. No plan in those bands is better than the draft. If it bends the scale,
 // the band at fault is split in two, and each half is searched unless its draft is no better than
 // the best plan so far.
-import ./beating { Target, as_measured, cheapest, filing_for }
+import ./beating { Target, cheapest, filing_for, left_out_target }
 import ./cents { Microcents }
 import ./clusters
 import ./job { Job, is_group, pairs_of }
@@ -26,7 +26,7 @@ data Bands { low: Band, high: Band }
 
 type Side = low | high
 
-data Score { left_out: Int, filing: i128 }
+data Score { left_out_count: Int, filing: i128 }
 
 data Plan { targets: List<Target>, score: Score }
 
@@ -54,23 +54,24 @@ fn Side.key(self, pair: Pair) -> Reading {
 }
 
 fn Score.is_better_than(self, other: Score) -> Bool {
-  @left_out < other.left_out or (@left_out == other.left_out and @filing < other.filing)
+  @left_out_count < other.left_out_count
+    or (@left_out_count == other.left_out_count and @filing < other.filing)
 }
 
 fn scored(job: Job, take targets: List<Target>) -> Plan {
   require targets.size == job.pairs.size
   claim result.targets == old targets and is_scored(job, result)
 
-  var left_out = 0, filing: i128 = 0
+  var left_out_count = 0, filing: i128 = 0
   for i, pair in job.pairs {
     invariant filing == rules.total_bronze(job, targets[..i])
 
     proof rules.one_more_pair(job, targets, i)
-    if not targets[i].is_in_tune { left_out += 1 }
+    if not targets[i].is_in_tune { left_out_count += 1 }
     filing += filing_for(pair, targets[i])
   }
 
-  Plan { targets, score: Score { left_out, filing } }
+  Plan { targets, score: Score { left_out_count, filing } }
 }
 
 // The pitches that a pair's keys may take within the bands. A skipped pair gets none, so that it's
@@ -79,7 +80,7 @@ fn member_within(job: Job, pair: Pair, bands: Bands) -> Member {
   require job.ruler.has(pair.low) and job.ruler.has(pair.high)
   claim is_member(job, bands, pair, result)
 
-  if pair.is_skipped { return matching.left_out(pair) }
+  if pair.is_skipped { return Member.without_pitches(pair) }
   lows = job.ruler.reached(pair.low, bands.low.least, bands.low.most)
   highs = job.ruler.reached(pair.high, bands.high.least, bands.high.most)
   Member { pair, lows, highs }
@@ -104,7 +105,7 @@ fn draft_pair(job: Job, pair: Pair, bands: Bands) -> Target? {
   }
 
   if tune_alone(job, pair, bands) is some(target) { return target }
-  if bands.can_leave_alone() { as_measured(pair) } else { none }
+  if bands.can_leave_alone() { left_out_target(pair) } else { none }
 }
 
 // The best target for each pair by itself, with no regard for its tone or the leeway.
@@ -435,7 +436,7 @@ pub fn best_targets(job: Job) -> List<Target> {
     free_only_if_untouched(job, result, job.pairs.size)
   }
 
-  var best = scored(job, job.pairs.map(as_measured))
+  var best = scored(job, job.pairs.map(left_out_target))
 
   // The first plan to beat is the best one that files nothing.
   (still, widest) = (bands_within(0), bands_within(job.limits.max_move))

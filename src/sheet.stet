@@ -1,7 +1,7 @@
 // Writes the bench sheet.
 import unicode
 import ./advice { Verdict }
-import ./beating { Target, as_measured, filing_for }
+import ./beating { Target, filing_for, left_out_target }
 import ./cents { Microcents }
 import ./filing
 import ./job { Job, Limits }
@@ -101,7 +101,7 @@ fn instruction(job: Job, entry: Entry, partner: Str, from: Reading, to: Centiher
     hertz(to),
     "{sign}{in_cents(shift.abs())}",
     grams(F64(filing.estimate(from, to))),
-    "{hertz(as_measured(entry.row.pair).beat())} -> {hertz(entry.target.beat())}",
+    "{hertz(entry.row.pair.beat())} -> {hertz(entry.target.beat())}",
     why_filed(entry.verdict),
   ]
 }
@@ -147,7 +147,7 @@ fn pairs_noted(entries: [Entry], note: fn(Entry) -> Text?) -> List<List<Text>> {
 
     text = note(entry) else continue
     Row { instrument, key, pair, tone: _ } = entry.row
-    beat = as_measured(pair).beat()
+    beat = pair.beat()
     lines.push([instrument, key, hertz(pair.low), hertz(pair.high), hertz(beat), text])
   }
 

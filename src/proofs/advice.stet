@@ -20,7 +20,7 @@ proof fn saves_its_bronze(job: Job, targets: [Target], index: Int, count: Int) {
 
 proof fn not_filed_in_vain(job: Job, targets: [Target], index: Int) {
   require 0 <= index < targets.size and rules.is_best(job, targets)
-  require job.limits.beats.is_even(as_measured(job.pairs[index]))
+  require job.limits.beats.was_even(job.pairs[index])
   require not rules.is_untouched(job.pairs[index], targets[index])
   claim rules.is_moved_for_scale(job, targets, index)
     or rules.is_moved_for_tone(job, targets, index)

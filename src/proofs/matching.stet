@@ -8,7 +8,7 @@ pub spec fn Tone.allows(self, targets: [Target]) -> Bool {
   targets.size == @members.size
     and (every i, member in @members {
       is_candidate(targets[i], member.lows, member.highs, @beats)
-        or targets[i] == as_measured(member.pair)
+        or targets[i] == left_out_target(member.pair)
     })
     and all_match(targets, @unison)
 }
@@ -83,7 +83,7 @@ spec fn Tone.all_fit(self, chosen: [Bool], window: Window, targets: [Target]) ->
     if chosen[i] {
       @fits(member, window, targets[i])
     } else {
-      targets[i] == as_measured(member.pair)
+      targets[i] == left_out_target(member.pair)
     }
   }
 }

@@ -52,7 +52,7 @@ spec fn is_in_reach(job: Job, bands: Bands) -> Bool {
 }
 
 spec fn is_scored(job: Job, plan: Plan) -> Bool {
-  plan.score.left_out == rules.left_out_count(plan.targets)
+  plan.score.left_out_count == rules.left_out_count(plan.targets)
     and plan.score.filing == rules.total_bronze(job, plan.targets)
 }
 
@@ -218,7 +218,11 @@ pub spec fn puts_in_tune(job: Job, group: [Int], targets: [Target]) -> Bool {
 
 spec fn tuning_only(job: Job, group: [Int], tuned: [Target]) -> [Target] {
   range_list(0, job.pairs.size).map(i => {
-    if group.find(i) is some(k) and k < tuned.size { tuned[k] } else { as_measured(job.pairs[i]) }
+    if group.find(i) is some(k) and k < tuned.size {
+      tuned[k]
+    } else {
+      left_out_target(job.pairs[i])
+    }
   })
 }
 

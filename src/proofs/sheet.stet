@@ -27,7 +27,7 @@ spec fn ends_instruction(line: [Text], entry: Entry) -> Bool {
 
 spec fn lists_moves_up_to(lines: [List<Text>], job: Job, entries: [Entry], done: Int) -> Bool {
   (every i, entry in entries {
-    target = if i < done { entry.target } else { as_measured(entry.row.pair) }
+    target = if i < done { entry.target } else { left_out_target(entry.row.pair) }
     sheet_rules.has_line_per_move(lines, entry.row, target)
   })
     and every line in lines {
