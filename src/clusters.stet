@@ -133,12 +133,12 @@ fn try_cluster(tone: Tone, lows: Span, highs: Span, edit best: List<Target>) {
   }
 
   if outside > best.count(target => not target.is_in_tune) { return }
-  targets = limited_to(tone, lows, highs).best_targets()
+  targets = limited_to(tone, lows, highs).best_ignoring_scale()
   if tone.prefers(targets, best) { best = targets }
 }
 
 // Returns targets that are as good as any that keep the scale, though they may not keep it.
-pub fn best_targets(job: Job, tone: Tone) -> List<Target> {
+pub fn draft_targets(job: Job, tone: Tone) -> List<Target> {
   require tone.unison == job.limits.widest_gap()
   claim tone.allows(result)
   claim every rival: List<Target> {

@@ -259,8 +259,9 @@ pub fn Tone.prefers(self, targets: [Target], rival: [Target]) -> Bool {
   false
 }
 
-// Returns a target for each member. One that isn't put in tune keeps its measured pitches.
-pub fn Tone.best_targets(self) -> List<Target> {
+// Returns the best target for each member, with no regard for the leeway. One that isn't put in
+// tune keeps its measured pitches.
+pub fn Tone.best_ignoring_scale(self) -> List<Target> {
   claim @allows(result)
   claim every rival: List<Target> {
     if @allows(rival) { is_as_good(@pairs(), result, rival) }

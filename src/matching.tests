@@ -9,7 +9,7 @@ fn lows_for(readings: [(Int, Int)], room: Int, unison: Unison) -> List<Int?> {
   })
 
   tone = Tone { members, beats: Beats { slowest: 700, fastest: 700 }, unison }
-  tone.best_targets().map(target => if target.is_in_tune { some(target.low) } else { none })
+  tone.best_ignoring_scale().map(target => if target.is_in_tune { some(target.low) } else { none })
 }
 
 test "the sharper of two pairs is lowered, and only to the edge of the unison" {
@@ -75,5 +75,5 @@ test "it does as well as trying every window" (seed: u64) {
     }
   }
 
-  expect rank(tone, tone.best_targets()) == best
+  expect rank(tone, tone.best_ignoring_scale()) == best
 }

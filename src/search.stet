@@ -156,7 +156,7 @@ fn tune_afresh(job: Job, group: [Int], bands: Bands) -> List<Target>? {
   }
 
   tone = tone_within(job, group, bands)
-  tuned = clusters.best_targets(job, tone)
+  tuned = clusters.draft_targets(job, tone)
   prove tone.pairs() == pairs_at(job, group)
   prove every rival: List<Target> {
     if is_rival(job, bands, rival) {
@@ -402,7 +402,8 @@ fn explore(job: Job, bands: Bands, drafted: Plan?, edit best: Plan) {
   }
 }
 
-// Returns a target for each pair. A pair that can't be fixed keeps its measured pitches.
+// Returns the best plan that keeps every rule, as a target for each pair. A pair that can't be
+// fixed keeps its measured pitches.
 pub fn best_targets(job: Job) -> List<Target> {
   claim terminates
   claim rules.is_allowed(job, result)
@@ -460,7 +461,7 @@ pub fn can_match(job: Job, group: [Int]) -> Bool {
 
   bands = bands_within(job.limits.max_move)
   tone = tone_within(job, group, bands)
-  tuned = tone.best_targets()
+  tuned = tone.best_ignoring_scale()
   prove every rival: List<Target> {
     if puts_in_tune(job, group, rival) { rules.left_out_count(tuned) == 0 }
   } by {
