@@ -23,7 +23,7 @@ pub fn Limits.widest_gap(self) -> Unison { @unison else 0 }
 
 pub type Job {
   pub readonly pairs: List<Pair>,
-  pub readonly tones: List<Int>,  // for each pair, a number that just the pairs of its tone have
+  pub readonly tone_numbers: List<Int>,  // for each pair, a number that just its tone's pairs have
   pub readonly groups: List<List<Int>>,  // for each such number, the indexes of its pairs
   pub readonly limits: Limits,
   pub readonly ruler: Ruler,
@@ -33,55 +33,63 @@ pub type Job {
     @ruler.covers(pair.low, @limits.max_move) and @ruler.covers(pair.high, @limits.max_move)
   }
 
-  claim @tones.size == @pairs.size and every tone in @tones { 0 <= tone < @groups.size }
-  claim @limits.unison is not none or every i, tone in @tones { tone == i }
-  claim every tone, group in @groups { group == pairs_of(@tones, tone, @tones.size) }
-  claim every tone, group in @groups { is_group(group, @tones, tone, @tones.size) }
+  claim @tone_numbers.size == @pairs.size
+    and every tone_number in @tone_numbers { 0 <= tone_number < @groups.size }
+  claim @limits.unison is not none or every i, tone_number in @tone_numbers { tone_number == i }
+  claim every tone_number, group in @groups {
+    group == pairs_of(@tone_numbers, tone_number, @tone_numbers.size)
+  }
+  claim every tone_number, group in @groups {
+    is_group(group, @tone_numbers, tone_number, @tone_numbers.size)
+  }
 
 // The group has just those of the first `count` pairs that have the tone, in order.
-pub spec fn is_group(group: [Int], tones: [Int], tone: Int, count: Int) -> Bool {
-  count <= tones.size
-    and (every i in group { 0 <= i < count and tones[i] == tone })
+pub spec fn is_group(group: [Int], tone_numbers: [Int], tone_number: Int, count: Int) -> Bool {
+  count <= tone_numbers.size
+    and (every i in group { 0 <= i < count and tone_numbers[i] == tone_number })
     and (every i in 0..count {
-      if tones[i] == tone { group.has(i) }
+      if tone_numbers[i] == tone_number { group.has(i) }
     })
     and every k, i in group {
       every earlier in 0..k { group[earlier] < i }
     }
 }
 
-pub spec fn pairs_of(tones: [Int], tone: Int, count: Int) -> [Int] {
-  claim if count <= tones.size { is_group(result, tones, tone, count) }
+pub spec fn pairs_of(tone_numbers: [Int], tone_number: Int, count: Int) -> [Int] {
+  claim if count <= tone_numbers.size { is_group(result, tone_numbers, tone_number, count) }
 
-  if not 0 < count <= tones.size { return [] }
-  earlier = pairs_of(tones, tone, count - 1)
-  if tones[count - 1] == tone { earlier + [count - 1] } else { earlier }
+  if not 0 < count <= tone_numbers.size { return [] }
+  earlier = pairs_of(tone_numbers, tone_number, count - 1)
+  if tone_numbers[count - 1] == tone_number { earlier + [count - 1] } else { earlier }
 }
 
-fn grouped(tones: [Int]) -> List<List<Int>> {
-  require every tone in tones { 0 <= tone < tones.size }
-  claim result.size == tones.size
-  claim every tone, group in result { group == pairs_of(tones, tone, tones.size) }
+fn grouped(tone_numbers: [Int]) -> List<List<Int>> {
+  require every tone_number in tone_numbers { 0 <= tone_number < tone_numbers.size }
+  claim result.size == tone_numbers.size
+  claim every tone_number, group in result {
+    group == pairs_of(tone_numbers, tone_number, tone_numbers.size)
+  }
 
-  var groups = List.filled(tones.size, List<Int>())
-  for i, tone in tones {
-    invariant every number, group in groups { group == pairs_of(tones, number, i) }
+  var groups = List.filled(tone_numbers.size, List<Int>())
+  for i, tone_number in tone_numbers {
+    invariant every number, group in groups { group == pairs_of(tone_numbers, number, i) }
 
-    groups[tone].push(i)
+    groups[tone_number].push(i)
   }
 
   groups
 }
 
 // The indexes of the pairs that have the same tone as this one, including its own.
-pub fn Job.group_of(self, index: Int) -> [Int] { @groups[@tones[index]] }
+pub fn Job.group_of(self, index: Int) -> [Int] { @groups[@tone_numbers[index]] }
 
-pub fn Job.new(pairs: [Pair], tones: [Int], limits: Limits) -> Job {
+pub fn Job.new(pairs: [Pair], tone_numbers: [Int], limits: Limits) -> Job {
   require not pairs.is_empty()
-  require tones.size == pairs.size and every tone in tones { 0 <= tone < tones.size }
-  require limits.unison is not none or every i, tone in tones { tone == i }
+  require tone_numbers.size == pairs.size
+    and every tone_number in tone_numbers { 0 <= tone_number < tone_numbers.size }
+  require limits.unison is not none or every i, tone_number in tone_numbers { tone_number == i }
   claim if succeeds {
-    result.pairs == pairs and result.tones == tones and result.limits == limits
+    result.pairs == pairs and result.tone_numbers == tone_numbers and result.limits == limits
   }
 
   claim if succeeds { result.ruler.is_confirmed() }
@@ -91,8 +99,8 @@ pub fn Job.new(pairs: [Pair], tones: [Int], limits: Limits) -> Job {
   highest = pitches.max() else panic("there's a pair")
   Job {
     pairs,
-    tones,
-    groups: grouped(tones),
+    tone_numbers,
+    groups: grouped(tone_numbers),
     limits,
     ruler: Ruler.around(lowest, highest, limits.max_move),
   }

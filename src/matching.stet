@@ -24,6 +24,7 @@ pub fn Member.without_pitches(pair: Pair) -> Member {
   Member { pair, lows: nowhere, highs: nowhere }
 }
 
+// The pairs that are to match, and what counts as matching.
 pub data Tone { members: List<Member>, beats: Beats, unison: Unison }
 
 // The highest pitches that the low keys and the high keys may take. They may be a unison lower.

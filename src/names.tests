@@ -67,8 +67,9 @@ test "tones are compared as names are, and keep their spelling" {
   spelling = each("Dong 2", "dong  2", "dong\u{a0}2", "do\u{200b}ng 2")
   text = "{tone_header}a,1,280,287,dong 2\nb,1,280,287, {spelling} \nc,1,280,287,d\u{43e}ng 2"
   rows = parse(text, with_tones: true)
-  expect rows[1].tone?.spelling == spelling
-  expect rows[1].tone?.key == rows[0].tone?.key and rows[2].tone?.key != rows[0].tone?.key
+  expect rows[1].tone_name?.spelling == spelling
+  expect rows[1].tone_name?.key == rows[0].tone_name?.key
+    and rows[2].tone_name?.key != rows[0].tone_name?.key
 }
 
 test "names that can be told apart are different keys" {
@@ -80,7 +81,7 @@ test "a name with nothing to see is blank, wherever it's used" {
   for c in blank_chars() {
     expect complaint("{header}\"{c} {c}\",a,280,286") == "line 2: instrument is blank"
     expect complaint("{header}a,\"{c}\",280,286") == "line 2: key is blank"
-    expect parse("{tone_header}a,b,280,286,\"{c}\"", with_tones: true)[0].tone is none
+    expect parse("{tone_header}a,b,280,286,\"{c}\"", with_tones: true)[0].tone_name is none
     expect parse("{c},\n{header}\"{c}\",,,\na,b,280,286").size == 1
   }
 }

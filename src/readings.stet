@@ -51,7 +51,7 @@ fn parse_row(cells: [Text], header: Header, line: Int) -> Row {
       low: parse_reading(cells, header, :low_hz, line),
       high: parse_reading(cells, header, :high_hz, line),
     },
-    tone: if header.has(:tone) { parse_tone(cells, header, line) } else { none },
+    tone_name: if header.has(:tone) { parse_tone(cells, header, line) } else { none },
   }
 }
 
@@ -97,15 +97,15 @@ fn parse_rows(text: Str, with_tones: Bool) -> List<Row> {
       fail refusal.on_line(line, "{row.instrument} {row.key} is already on line {earlier}")
     }
 
-    if row.tone is some(tone) {
-      if tone_lines.get((name.0, tone.key)) is some(earlier) {
+    if row.tone_name is some(tone_name) {
+      if tone_lines.get((name.0, tone_name.key)) is some(earlier) {
         fail refusal.on_line(
           line,
-          "{row.instrument} already has the tone {tone.spelling}, on line {earlier}",
+          "{row.instrument} already has the tone {tone_name.spelling}, on line {earlier}",
         )
       }
 
-      tone_lines[(name.0, tone.key)] = line
+      tone_lines[(name.0, tone_name.key)] = line
     }
 
     lines[name] = line

@@ -73,17 +73,17 @@ test "a damaged file is read or refused, and never panics" (position: u16, new_b
 // Tones are read if they're asked for.
 
 test "every pair of the sample has a tone" {
-  expect parse(sample, with_tones: true).all(row => row.tone is not none)
+  expect parse(sample, with_tones: true).all(row => row.tone_name is not none)
 }
 
 test "an instrument may have any number of blank tones" {
   blank = each("", " ", "\u{200b}")
   rows = parse("{tone_header}a,1,280,287,{blank}\na,2,300,307,{blank}", with_tones: true)
-  expect rows.size == 2 and rows.all(row => row.tone is none)
+  expect rows.size == 2 and rows.all(row => row.tone_name is none)
 }
 
 test "an instrument can't have a tone twice, unless tones are ignored" {
   text = "{tone_header}pemade,1,280,287,dong\njublag,1,280,287,dong\nPemade,6,560,567,DONG"
   expect complaint(text, with_tones: true) == "line 4: Pemade already has the tone DONG, on line 2"
-  expect parse(text).all(row => row.tone is none)
+  expect parse(text).all(row => row.tone_name is none)
 }

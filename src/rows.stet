@@ -6,7 +6,7 @@ import ./pairs { Pair }
 pub data ToneName { spelling: Text, key: Text }
 
 // A row with no tone stands alone.
-pub data Row { instrument: Text, key: Text, pair: Pair, tone: ToneName? = none }
+pub data Row { instrument: Text, key: Text, pair: Pair, tone_name: ToneName? = none }
 
 // Two rows are of one instrument if this is the same, however each spells it.
 pub fn Row.instrument_key(self) -> Text { name_key(@instrument) }
@@ -26,12 +26,12 @@ pub spec fn has_no_dittos(rows: [Row]) -> Bool {
   every row in rows {
     not is_ditto(row.instrument)
       and not is_ditto(row.key)
-      and if row.tone is some(tone) { not is_ditto(tone.spelling) }
+      and if row.tone_name is some(tone_name) { not is_ditto(tone_name.spelling) }
   }
 }
 
 spec fn have_same_tone(a: Row, b: Row) -> Bool {
-  a.tone is some(first) and b.tone is some(second) and first.key == second.key
+  a.tone_name is some(first) and b.tone_name is some(second) and first.key == second.key
 }
 
 pub spec fn are_tones_of(numbers: [Int], rows: [Row]) -> Bool {
@@ -50,14 +50,20 @@ pub fn tone_numbers(rows: [Row]) -> List<Int> {
   for i, row in rows {
     invariant numbers.size == i
     invariant every key, first in firsts {
-      0 <= first < i and rows[first].tone is some(tone) and tone.key == key
+      0 <= first < i and rows[first].tone_name is some(tone_name) and tone_name.key == key
     }
 
     invariant every j, number in numbers {
-      if rows[j].tone is some(tone) { firsts.get(tone.key) == number } else { number == j }
+      if rows[j].tone_name is some(tone_name) {
+        firsts.get(tone_name.key) == number
+      } else {
+        number == j
+      }
     }
 
-    numbers.push(if row.tone is some(tone) { firsts.get_or_insert(tone.key, i) } else { i })
+    numbers.push(
+      if row.tone_name is some(tone_name) { firsts.get_or_insert(tone_name.key, i) } else { i }
+    )
   }
 
   numbers

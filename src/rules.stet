@@ -62,16 +62,17 @@ pub spec fn are_matched(job: Job, a: Target, b: Target) -> Bool {
 
 // The rest of rule 3. Without a unison, no two pairs have the same tone.
 pub spec fn matches_tones(job: Job, targets: [Target]) -> Bool {
-  targets.size == job.tones.size and every i, a in targets {
+  targets.size == job.tone_numbers.size and every i, a in targets {
     every j, b in targets {
-      if job.tones[i] == job.tones[j] { are_matched(job, a, b) }
+      if job.tone_numbers[i] == job.tone_numbers[j] { are_matched(job, a, b) }
     }
   }
 }
 
 pub spec fn stands_alone(job: Job, index: Int) -> Bool {
-  0 <= index < job.tones.size
-    and every i, tone in job.tones { i == index or tone != job.tones[index] }
+  0 <= index < job.tone_numbers.size and every i, tone_number in job.tone_numbers {
+    i == index or tone_number != job.tone_numbers[index]
+  }
 }
 
 // All but the leeway is kept.
@@ -159,7 +160,9 @@ pub spec fn is_fixable(job: Job, pair: Pair) -> Bool {
 pub spec fn is_matchable(job: Job, targets: [Target], index: Int) -> Bool {
   0 <= index < job.pairs.size == targets.size and any rival: List<Target> {
     is_possible(job, rival) and rival[index].is_in_tune and every i, target in targets {
-      if job.tones[i] == job.tones[index] and target.is_in_tune { rival[i].is_in_tune }
+      if job.tone_numbers[i] == job.tone_numbers[index] and target.is_in_tune {
+        rival[i].is_in_tune
+      }
     }
   }
 }

@@ -177,16 +177,16 @@ fn stays_within(job: Job, bands: Bands, pair: Pair, target: Target) -> Bool {
     and bands.high.has(job.ruler.shift(pair.high, target.high))
 }
 
-fn draft_tone(job: Job, tone: Int, bands: Bands, wider: Plan?) -> List<Target>? {
-  require 0 <= tone < job.groups.size
+fn draft_tone(job: Job, tone_number: Int, bands: Bands, wider: Plan?) -> List<Target>? {
+  require 0 <= tone_number < job.groups.size
   proved require beats_rivals(job, bands, wider)
-  claim if result is some(tuned) { is_tone_draft(job, bands, job.groups[tone], tuned) }
+  claim if result is some(tuned) { is_tone_draft(job, bands, job.groups[tone_number], tuned) }
   claim if result is none {
     every rival: List<Target> { not is_rival(job, bands, rival) }
   }
 
   // A tone is slow to tune, and most splits leave most tones as they were.
-  group = job.groups[tone]
+  group = job.groups[tone_number]
   if wider is some(plan)
       and group.all(i => stays_within(job, bands, job.pairs[i], plan.targets[i])) {
     return group.map(i => plan.targets[i])
@@ -227,18 +227,18 @@ fn draft(job: Job, bands: Bands, wider: Plan?) -> Plan? {
   }
 
   // Pairs that share a tone have to match, so they're tuned again, together.
-  for tone, group in job.groups {
+  for tone_number, group in job.groups {
     invariant every number, other in job.groups {
-      if number < tone or other.size < 2 {
+      if number < tone_number or other.size < 2 {
         is_tone_draft(job, bands, other, targets_at(targets, other))
       }
     }
 
     if group.size < 2 { continue }
     spec before = targets
-    set_targets(edit targets, group, try draft_tone(job, tone, bands, wider))
+    set_targets(edit targets, group, try draft_tone(job, tone_number, bands, wider))
     prove every number, other in job.groups {
-      if number != tone { targets_at(targets, other) == targets_at(before, other) }
+      if number != tone_number { targets_at(targets, other) == targets_at(before, other) }
     }
   }
 

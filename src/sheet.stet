@@ -146,7 +146,7 @@ fn pairs_noted(entries: [Entry], note: fn(Entry) -> Text?) -> List<List<Text>> {
     }
 
     text = note(entry) else continue
-    Row { instrument, key, pair, tone: _ } = entry.row
+    Row { instrument, key, pair, tone_name: _ } = entry.row
     beat = pair.beat()
     lines.push([instrument, key, hertz(pair.low), hertz(pair.high), hertz(beat), text])
   }
@@ -183,10 +183,10 @@ fn shared_tones(rows: [Row], job: Job, targets: [Target]) -> List<List<Text>> {
   var lines = List<List<Text>>()
   for i, row in rows {
     group = job.group_of(i)
-    if row.tone is some(tone) and group.size > 1 and group[0] == i {
+    if row.tone_name is some(tone_name) and group.size > 1 and group[0] == i {
       in_tune = group.map(index => targets[index]).filter(target => target.is_in_tune)
       lines.push([
-        tone.spelling,
+        tone_name.spelling,
         "{in_tune.size} of {group.size}",
         pitch_range(in_tune.map(target => target.low)),
         pitch_range(in_tune.map(target => target.high)),

@@ -8,7 +8,7 @@ import ./rules
 pub spec fn is_job_for(job: Job, rows: [Row]) -> Bool {
   job.pairs.size == rows.size
     and every i, row in rows { job.pairs[i] == row.pair }
-    and are_tones_of(job.tones, rows)
+    and are_tones_of(job.tone_numbers, rows)
 }
 
 pub spec fn hertz(centihertz: Int) -> [u8] { fixed_point_text(centihertz, 2) }

@@ -19,7 +19,7 @@ pub spec fn are_marked(marked: [Row], rows: [Row], instruments: [Text]) -> Bool 
   marked.size == rows.size and every i, row in rows {
     marked[i]
       == if is_named(row, instruments) {
-        Row { ..row, pair: Pair { ..row.pair, is_skipped: true }, tone: none }
+        Row { ..row, pair: Pair { ..row.pair, is_skipped: true }, tone_name: none }
       } else {
         row
       }
@@ -43,7 +43,7 @@ pub fn skip(rows: [Row], instruments: [Text]) -> List<Row> {
   skipped = Set.of(instruments.map(name => name_key(name)))
   marked = rows.map(row => {
     if skipped.has(row.instrument_key()) {
-      Row { ..row, pair: Pair { ..row.pair, is_skipped: true }, tone: none }
+      Row { ..row, pair: Pair { ..row.pair, is_skipped: true }, tone_name: none }
     } else {
       row
     }

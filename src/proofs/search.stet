@@ -85,7 +85,9 @@ spec fn is_member(job: Job, bands: Bands, pair: Pair, member: Member) -> Bool {
 // Some of one tone's pairs, each listed once.
 pub spec fn is_of_one_tone(job: Job, group: [Int]) -> Bool {
   (every i in group { 0 <= i < job.pairs.size }) and every k, i in group {
-    every l, j in group { job.tones[i] == job.tones[j] and (i != j or k == l) }
+    every l, j in group {
+      job.tone_numbers[i] == job.tone_numbers[j] and (i != j or k == l)
+    }
   }
 }
 
@@ -157,17 +159,17 @@ proof fn tones_make_a_draft(job: Job, bands: Bands, plan: Plan) {
   claim is_draft(job, bands, plan)
 
   prove every i, pair in job.pairs { fits(job, bands, pair, targets[i]) } by {
-    spec group = job.groups[job.tones[i]]
+    spec group = job.groups[job.tone_numbers[i]]
     prove group_fits(job, bands, group, targets_at(targets, group)) and group.has(i)
   }
 
   prove every i, a in targets {
     every j, b in targets {
-      if job.tones[i] == job.tones[j] { rules.are_matched(job, a, b) }
+      if job.tone_numbers[i] == job.tone_numbers[j] { rules.are_matched(job, a, b) }
     }
   } by {
-    spec group = job.groups[job.tones[i]]
-    prove if job.tones[i] == job.tones[j] { group.has(i) and group.has(j) }
+    spec group = job.groups[job.tone_numbers[i]]
+    prove if job.tone_numbers[i] == job.tone_numbers[j] { group.has(i) and group.has(j) }
   }
 
   prove every rival: List<Target> {

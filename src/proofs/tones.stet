@@ -14,17 +14,21 @@ spec fn is_as_good_at(job: Job, group: [Int], targets: [Target], rival: [Target]
   matching.is_as_good(pairs_at(job, group), targets_at(targets, group), targets_at(rival, group))
 }
 
-// These add up those of the first `count` pairs whose tones' numbers are below `tone`.
-spec fn left_out_below(job: Job, targets: [Target], tone: Int, count: Int) -> Int {
-  if not 0 < count <= job.tones.size == targets.size { return 0 }
-  left_out_below(job, targets, tone, count - 1)
-    + (if job.tones[count - 1] < tone and not targets[count - 1].is_in_tune { 1 } else { 0 })
+// These add up those of the first `count` pairs whose tones' numbers are below `tone_number`.
+spec fn left_out_below(job: Job, targets: [Target], tone_number: Int, count: Int) -> Int {
+  if not 0 < count <= job.tone_numbers.size == targets.size { return 0 }
+  left_out_below(job, targets, tone_number, count - 1)
+    + (if job.tone_numbers[count - 1] < tone_number and not targets[count - 1].is_in_tune {
+      1
+    } else {
+      0
+    })
 }
 
-spec fn bronze_below(job: Job, targets: [Target], tone: Int, count: Int) -> Int {
-  if not 0 < count <= job.tones.size == targets.size { return 0 }
-  bronze_below(job, targets, tone, count - 1)
-    + (if job.tones[count - 1] < tone {
+spec fn bronze_below(job: Job, targets: [Target], tone_number: Int, count: Int) -> Int {
+  if not 0 < count <= job.tone_numbers.size == targets.size { return 0 }
+  bronze_below(job, targets, tone_number, count - 1)
+    + (if job.tone_numbers[count - 1] < tone_number {
       beating.bronze_for(job.pairs[count - 1], targets[count - 1])
     } else {
       0
@@ -55,19 +59,20 @@ proof fn same_start(job: Job, targets: [Target], group: [Int], index: Int, count
   if count > 0 { same_start(job, targets, group, index, count - 1) }
 }
 
-proof fn one_more_tone(job: Job, targets: [Target], tone: Int, count: Int) {
+proof fn one_more_tone(job: Job, targets: [Target], tone_number: Int, count: Int) {
   require 0 <= count <= job.pairs.size == targets.size
 
-  spec group = pairs_of(job.tones, tone, count)
-  claim left_out_below(job, targets, tone + 1, count)
-    == left_out_below(job, targets, tone, count) + rules.left_out_count(targets_at(targets, group))
-  claim bronze_below(job, targets, tone + 1, count)
-    == bronze_below(job, targets, tone, count)
+  spec group = pairs_of(job.tone_numbers, tone_number, count)
+  claim left_out_below(job, targets, tone_number + 1, count)
+    == left_out_below(job, targets, tone_number, count)
+      + rules.left_out_count(targets_at(targets, group))
+  claim bronze_below(job, targets, tone_number + 1, count)
+    == bronze_below(job, targets, tone_number, count)
       + matching.bronze(pairs_at(job, group), targets_at(targets, group))
 
   if count > 0 {
-    spec earlier = pairs_of(job.tones, tone, count - 1)
-    one_more_tone(job, targets, tone, count - 1)
+    spec earlier = pairs_of(job.tone_numbers, tone_number, count - 1)
+    one_more_tone(job, targets, tone_number, count - 1)
     same_start(job, targets, earlier, count - 1, earlier.size)
   }
 }
@@ -77,32 +82,32 @@ spec fn is_as_early_at(group: [Int], targets: [Target], rival: [Target]) -> Bool
     <= matching.lateness(targets_at(rival, group), group.size)
 }
 
-proof fn tone_by_tone(job: Job, targets: [Target], rival: [Target], tone: Int) {
-  require 0 <= tone <= job.groups.size and job.pairs.size == targets.size == rival.size
+proof fn tone_by_tone(job: Job, targets: [Target], rival: [Target], tone_number: Int) {
+  require 0 <= tone_number <= job.groups.size and job.pairs.size == targets.size == rival.size
   require every group in job.groups { is_as_good_at(job, group, targets, rival) }
 
   spec count = job.pairs.size
-  spec pairs_gained =
-    left_out_below(job, rival, tone, count) - left_out_below(job, targets, tone, count)
+  spec pairs_gained = left_out_below(job, rival, tone_number, count)
+    - left_out_below(job, targets, tone_number, count)
   spec bronze_saved =
-    bronze_below(job, rival, tone, count) - bronze_below(job, targets, tone, count)
+    bronze_below(job, rival, tone_number, count) - bronze_below(job, targets, tone_number, count)
   claim pairs_gained > 0 or (pairs_gained == 0 and bronze_saved >= 0)
   claim if pairs_gained == 0 and bronze_saved == 0 {
-    every done in 0..tone { is_as_early_at(job.groups[done], targets, rival) }
+    every done in 0..tone_number { is_as_early_at(job.groups[done], targets, rival) }
   }
 
-  if tone > 0 {
-    tone_by_tone(job, targets, rival, tone - 1)
-    one_more_tone(job, targets, tone - 1, count)
-    one_more_tone(job, rival, tone - 1, count)
-    prove is_as_good_at(job, job.groups[tone - 1], targets, rival)
+  if tone_number > 0 {
+    tone_by_tone(job, targets, rival, tone_number - 1)
+    one_more_tone(job, targets, tone_number - 1, count)
+    one_more_tone(job, rival, tone_number - 1, count)
+    prove is_as_good_at(job, job.groups[tone_number - 1], targets, rival)
   }
 }
 
 proof fn earlier_in_its_tone(job: Job, targets: [Target], rival: [Target], first: Int) {
   require job.pairs.size == targets.size and rules.is_earlier_at(rival, targets, first)
 
-  spec group = job.groups[job.tones[first]]
+  spec group = job.groups[job.tone_numbers[first]]
   claim not is_as_early_at(group, targets, rival)
 
   if group.find(first) is some(place) {
