@@ -127,48 +127,52 @@ fn keys_to_file(job: Job, entries: [Entry]) -> List<List<Text>> {
   lines
 }
 
-// Lists the pairs for which `note` has something to say.
-fn pairs_noted(entries: [Entry], note: fn(Entry) -> Text?) -> List<List<Text>> {
+// A table with a line for each pair that `is_listed`. Its last cell is the `note`, which may be
+// empty.
+fn list_pairs(
+  entries: [Entry],
+  is_listed: fn(Entry) -> Bool,
+  note: fn(Entry) -> Text,
+) -> List<List<Text>> {
   proved require are_distinct(entries)
   claim every entry in entries {
-    sheet_rules.lines_for(result, entry.row) == sheet_rules.once_if(note(entry) is not none)
+    sheet_rules.lines_for(result, entry.row) == sheet_rules.once_if(is_listed(entry))
   }
 
   claim every line in result {
-    any entry in entries { is_noted(line, entry, note(entry)) }
+    any entry in entries { is_listed(entry) and is_line_for(line, entry, note(entry)) }
   }
 
   var lines = List<List<Text>>()
   for i, entry in entries {
     invariant every j, other in entries {
-      sheet_rules.lines_for(lines, other.row)
-        == sheet_rules.once_if(j < i and note(other) is not none)
+      sheet_rules.lines_for(lines, other.row) == sheet_rules.once_if(j < i and is_listed(other))
     }
 
-    text = note(entry) else continue
+    if not is_listed(entry) { continue }
     Row { instrument, key, pair, tone_name: _ } = entry.row
-    beat = pair.beat()
-    lines.push([instrument, key, hertz(pair.low), hertz(pair.high), hertz(beat), text])
+    beat = hertz(pair.beat())
+    lines.push([instrument, key, hertz(pair.low), hertz(pair.high), beat, note(entry)])
   }
 
   lines
 }
 
-fn crossing_warning(entry: Entry) -> Text? {
+fn is_crossed(entry: Entry) -> Bool {
   pair = entry.row.pair
-  if pair.low > pair.high and not pair.is_skipped {
-    "low is above high: were they swapped?"
-  } else {
-    none
-  }
+  pair.low > pair.high and not pair.is_skipped
 }
 
-table why_left_alone(verdict: Verdict) -> Text? {
+fn cannot_be_fixed(entry: Entry) -> Bool {
+  entry.verdict is :out_of_reach | :unmatchable | :held_by_scale
+}
+
+table why_left_alone(verdict: Verdict) -> Text {
   :out_of_reach                       => "its keys may not move far enough"
   :unmatchable                        => "it can't be matched to its tone"
   :held_by_scale                      => "fixing it as well would bend the scale too far"
-  :already_even or :fixed or :skipped => none
-  :moved_for_scale or :moved_for_tone => none
+  :already_even or :fixed or :skipped => ""
+  :moved_for_scale or :moved_for_tone => ""
 }
 
 fn pitch_range(pitches: [Centihertz]) -> Text {
@@ -254,12 +258,10 @@ pub fn compose(rows: [Row], job: Job, targets: [Target]) -> Sheet {
   Sheet {
     heading: heading(job.limits),
     skipped: skipped_instruments(rows),
-    crossed: pairs_noted(entries, crossing_warning),
+    crossed: list_pairs(entries, is_crossed, _ => "low is above high: were they swapped?"),
     to_file: keys_to_file(job, entries),
-    left_out: pairs_noted(entries, entry => why_left_alone(entry.verdict)),
-    already_even: pairs_noted(entries, entry => {
-      if entry.verdict is :already_even { "" } else { none }
-    }),
+    left_out: list_pairs(entries, cannot_be_fixed, entry => why_left_alone(entry.verdict)),
+    already_even: list_pairs(entries, entry => entry.verdict is :already_even, _ => ""),
     shared_tones: shared_tones(rows, job, targets),
     summary: summary(job, entries, targets),
   }

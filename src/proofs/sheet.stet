@@ -38,6 +38,6 @@ spec fn lists_moves_up_to(lines: [List<Text>], job: Job, entries: [Entry], done:
     }
 }
 
-spec fn is_noted(line: [Text], entry: Entry, note: Text?) -> Bool {
-  note is some(text) and sheet_rules.describes(line, entry.row) and line[5] == text
+spec fn is_line_for(line: [Text], entry: Entry, note: Text) -> Bool {
+  sheet_rules.describes(line, entry.row) and line[5] == note
 }
