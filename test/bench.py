@@ -25,6 +25,7 @@ class Job:
     unison: float | None = None
     tones: list[str] | None = None
     skipped: Sequence[int] = ()  # the keys of the pairs to skip
+    left_out_counts: Sequence[int] | None = None  # how many pairs may be left out, if that's known
 
     @property
     def slowest(self):

@@ -49,13 +49,12 @@ def is_in_reach(job, pair):
 
 def can_match(job, pairs):
     """Starts each key as low as is safe, and raises it only as far as the other keys force it."""
-    slowest, fastest, unison = job.slowest, job.fastest, job.widest_gap
     ratio = 2 ** (job.max_move / 1200)
     tuned = [(math.ceil(low / ratio), math.ceil(high / ratio)) for low, high in pairs]
     while all(new[side] <= old[side] * ratio for old, new in zip(pairs, tuned) for side in (0, 1)):
-        top_low, top_high = map(max, zip(*tuned))
+        least_low, least_high = (max(side) - job.widest_gap for side in zip(*tuned))
         raised = [
-            (max(low, high - fastest, top_low - unison), max(high, low + slowest, top_high - unison))
+            (max(low, high - job.fastest, least_low), max(high, low + job.slowest, least_high))
             for low, high in tuned
         ]
         if raised == tuned:
@@ -118,6 +117,7 @@ def check_lists(job, sheet):
     filed = {move.key for move in sheet.moves}
     assert sorted([*filed, *sheet.left_out, *sheet.already_even]) == job.on_bench
     assert sheet.crossed == [key for key in job.on_bench if job.pairs[key][0] > job.pairs[key][1]]
+    assert job.left_out_counts is None or len(sheet.left_out) in job.left_out_counts
     assert sheet.exit_code == (1 if sheet.left_out else 0)
 
 
