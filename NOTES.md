@@ -45,9 +45,6 @@ Comments in the code cite these by number.
 - The gamelan's overall pitch isn't held, beyond the limit on each key.
 - Where the same final pitches leave a choice of which pairs are in tune, the first row on which two
   choices differ decides: the choice that has it in tune wins.
-- Pitches are from 20 to 20,000 Hz, the beat is above 0 and at most 20,000 Hz, and both limits are
-  from 0 to 1,200 cents. A number with more than two decimals is refused, and never rounded.
-- The tolerance has to be less than the beat, or partners could meet or cross.
 - An instrument's keys need different names, such as "1 dong" and "6 dong".
 - A file is refused for its first fault. The header comes first, even if no row follows it, and is
   refused with its own line for the first column in rule 14's list that's there twice, or else the

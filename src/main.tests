@@ -26,6 +26,25 @@ fn expect_refusal(options: Str, file: Str, complaint: Str) {
     == CommandResult { exit_code: 2, stderr: "gamelan-tune: {complaint}\n" }
 }
 
+// The example in README.md.
+
+const readme: Str = embed "../README.md"
+const example: Str = embed "../samples/small.csv"
+
+fn is_shown_in_readme(text: Str) -> Bool {
+  block = text.lines().map(line => if line.is_empty() { "" } else { "    {line}" }).join("\n")
+  readme.contains("\n\n{block}\n\n")
+}
+
+test "the example runs as it's shown" with scenarios {
+  options = "--beat 7 --max-move 20 --leeway 10"
+  result = run_on(example, "set.csv {options}")
+  expect result.exit_code == 1 and result.stderr == ""
+  expect is_shown_in_readme(example)
+  expect is_shown_in_readme("stet build\ntmp/main samples/small.csv {options}")
+  expect is_shown_in_readme(result.stdout)
+}
+
 // Exit codes and errors.
 
 test "it exits with 0 if every pair will be even" with scenarios {
