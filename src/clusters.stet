@@ -99,7 +99,7 @@ fn clusters_of(job: Job, tone: Tone) -> (List<Span>, List<Span>) {
   (low_clusters, high_clusters)
 }
 
-fn wleft_out_target_in(member: Member, lows: Span, highs: Span) -> Bool {
+fn was_measured_in(member: Member, lows: Span, highs: Span) -> Bool {
   lows.has(member.pair.low) and highs.has(member.pair.high)
 }
 
@@ -111,11 +111,7 @@ fn limited_to(tone: Tone, lows: Span, highs: Span) -> Tone {
   }
 
   members = tone.members.map(member => {
-    if wleft_out_target_in(member, lows, highs) {
-      member
-    } else {
-      Member.without_pitches(member.pair)
-    }
+    if was_measured_in(member, lows, highs) { member } else { Member.without_pitches(member.pair) }
   })
 
   Tone { members, beats: tone.beats, unison: tone.unison }
@@ -127,7 +123,7 @@ fn try_cluster(tone: Tone, lows: Span, highs: Span, edit best: List<Target>) {
   claim tone.allows(best) and matching.is_as_good(tone.pairs(), best, old best)
   claim beats_cluster(tone, lows, highs, best)
 
-  outside = tone.members.count(member => not wleft_out_target_in(member, lows, highs))
+  outside = tone.members.count(member => not was_measured_in(member, lows, highs))
   prove every rival: List<Target> {
     if is_in_cluster(tone, lows, highs, rival) { outside <= rules.left_out_count(rival) }
   }

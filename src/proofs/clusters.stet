@@ -71,7 +71,7 @@ spec fn is_rival(job: Job, tone: Tone, rival: [Target]) -> Bool {
 // The rival is allowed, and its in-tune pairs were all measured in these spans.
 spec fn is_in_cluster(tone: Tone, lows: Span, highs: Span, rival: [Target]) -> Bool {
   tone.allows(rival) and every i, member in tone.members {
-    if rival[i].is_in_tune { wleft_out_target_in(member, lows, highs) }
+    if rival[i].is_in_tune { was_measured_in(member, lows, highs) }
   }
 }
 
