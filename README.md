@@ -7,8 +7,8 @@ possible, and tells you to leave the rest alone.
 
 A *pair* is two matching keys. Its *low* key is on the lower instrument (the pengumbang), and its
 *high* key is on the partner (the pengisep). A pair is *even* if it beats at the rate that you want,
-with the low key below. **A pair is *in tune* if it's even,** unless you also ask to match tones across
-instruments. Then it has to be near the other in-tune pairs of its tone as well.
+with the low key below. A pair is *in tune* if it's even. If you ask to match tones across instruments,
+it also has to be as near as you say to every other in-tune pair of its tone.
 
 ## An example
 You need Linux with glibc, Stet and a C compiler. Write a CSV file with a row for each pair, and its
@@ -49,10 +49,11 @@ The program prints this sheet:
     Bronze to file off: about 0.938 g
     Largest change to an interval: 3.40 cents
 
-So you lower two keys, and leave the other six as they are. **Tune to the hertz, and not to the grams,**
-which are a rough estimate for comparing plans. A key is taken to weigh 1 kg at 300 Hz, and half as
-much for each octave up. Raising it by 1% takes 1/2% of its weight off the ends, and lowering it by 1%
-takes 1/3% from under the middle.
+So you lower two keys, and leave the other six as they are.
+
+**Tune to the hertz, and not to the grams,** which are a rough estimate for comparing plans. A key is
+taken to weigh 1 kg at 300 Hz, and half as much for each octave up. Raising it by 1% takes 1/2% of
+its weight off the ends, and lowering it by 1% takes 1/3% from under the middle.
 
 The program exits with 0 if every pair that isn't skipped will be in tune, with 1 if some can't be
 fixed, as here, and with 2 on an error. If you move it, keep the folder `main.foreign` beside it.
@@ -120,13 +121,16 @@ more than `--leeway`. Each pair either ends up in tune or isn't touched. No key 
 you skip is filed.
 
 **No plan is better.** Among the plans that keep your limits and tune in steps of 0.01 Hz, none puts
-more pairs in tune, or as many with less filing by the estimate above. Nothing is filed unless more
-pairs end up in tune than were before. The search can't go on forever, though it can be slow.
+more pairs in tune, or as many with less filing by the estimate above, which is worked out in whole
+nanograms for each step. Nothing is filed unless more pairs end up in tune than were before. The search
+can't go on forever, though it can be slow.
 
 **The sheet follows the plan.** TO FILE has one line for each key that moves, with the right name,
 direction, pitches, cents and beats. Every other pair that isn't skipped is listed once, as already
 even if it's in tune, or else as one that can't be fixed. MEASURE AGAIN lists just the pairs whose low
-key measures above the high one, unless they're skipped. The exit code agrees with the sheet.
+key measures above the high one. A skipped pair is in none of those tables. The exit code agrees with
+the sheet. There's no sheet if a key is listed twice with the very same spelling, if a name is a ditto
+mark, or if `--skip` names an instrument that isn't in the file.
 
 **The sheet's reasons are true.** A pair that can't be fixed gets one of the first three. A pair that
 was even, and is filed all the same, gets one of the last two.
