@@ -70,6 +70,8 @@ pub fn verdict(job: Job, targets: [Target], index: Int) -> Verdict {
   proved require rules.is_best(job, targets)
   claim is_true(result, job, targets, index) by {
     if result is :moved_for_scale | :moved_for_tone { not_filed_in_vain(job, targets, index) }
+
+    // A pair that stands alone always matches its tone, so only the scale can have moved it.
     if job.group_of(index).size == 1 { alone_it_matches(job, targets, index) }
   }
 
