@@ -56,6 +56,7 @@ pub fn check_header(titles: [Text], line: Int) {
 
 pub fn check_row(cells: [Text], header: Header, line: Int) {
   for place, cell in cells {
+    if not cell.has('\n') { continue }  // This is most cells, and a row may be very wide.
     hides_a_row = if header.is_used_at(place) {
       has_parts_of_a_row(cell, header.width)
     } else {

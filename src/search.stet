@@ -80,10 +80,11 @@ fn member_within(job: Job, pair: Pair, bands: Bands) -> Member {
   require job.ruler.has(pair.low) and job.ruler.has(pair.high)
   claim is_member(job, bands, pair, result)
 
-  if pair.is_skipped { return Member.without_pitches(pair) }
+  // Returning early for a skipped pair would keep the loop in `draft_pairs` from being vectorized,
+  // and a large gamelan would take half as long again.
   lows = job.ruler.reached(pair.low, bands.low.least, bands.low.most)
   highs = job.ruler.reached(pair.high, bands.high.least, bands.high.most)
-  Member { pair, lows, highs }
+  if pair.is_skipped { Member.without_pitches(pair) } else { Member { pair, lows, highs } }
 }
 
 // The cheapest way to make a pair even within the bands, if there is one.
